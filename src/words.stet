@@ -1,0 +1,25 @@
+// Splits text into words. Phrases and requests both go through here, so they agree on spelling.
+import unicode
+
+// A word in the form in which it's compared: in lower case, without the punctuation around it.
+pub type Word = Text
+
+// Other punctuation is part of a word, so that "-5" and ".5" are never taken for "5".
+fn is_opening_punctuation(c: Char) -> Bool { c is '"' | '“' | '”' | '„' | '«' | '»' | '¿' | '¡' }
+
+fn is_closing_punctuation(c: Char) -> Bool {
+  c is '.' | ',' | ';' | ':' | '!' | '?' | '…' or is_opening_punctuation(c)
+}
+
+fn without_punctuation(word: Str) -> Str {
+  (_, rest) = unicode.split_prefix_where(word, is_opening_punctuation)
+  unicode.split_suffix_where(rest, is_closing_punctuation).0
+}
+
+// A percent sign is a word by itself, so that a blank can take the number in "50%".
+pub fn split(text: Str) -> List<Word> {
+  spaced = text.replace("’", "'").replace("%", " % ")
+  unicode.words(spaced)
+    .map(word => unicode.name_key(without_punctuation(word)))
+    .filter(word => not word.is_empty())
+}
