@@ -1,0 +1,150 @@
+// What a pattern is, which sentences it matches, and how its blanks are filled.
+import ./words { Word }
+
+// One of the things that can fill a blank, such as "living room".
+pub type Name = List<Word>
+
+pub type Blank { pub readonly label: Text, pub readonly names: Set<Name>, longest_name: Size }
+  claim every name in @names { name.size <= @longest_name }
+
+pub fn Blank.new(label: Str, take names: Set<Name>) -> Blank {
+  longest_name = names.map(name => name.size).max() else 0
+  Blank { label, names, longest_name }
+}
+
+// Optional words are a choice between those words and an empty sequence.
+pub type Pattern =
+  | word(Word)
+  | blank(Frozen<Blank>)
+  | sequence(List<Pattern>)
+  | choice(List<Pattern>)
+
+// Says that the words from `start` up to `end` of a sentence fill the blank with this label.
+pub data Filling { label: Text, start: Size, end: Size }
+
+// How many of a sentence's words have been matched, and the blanks that they filled.
+pub data Progress { used: Size, fillings: List<Filling> }
+
+// Defines the pattern language: can matching `pattern` lead from `from` to `to` in this sentence?
+pub spec fn leads(pattern: Pattern, sentence: [Word], from: Progress, to: Progress) -> Bool {
+  match pattern {
+    :word(word) => from.used < sentence.size
+      and sentence[from.used] == word
+      and to.used == from.used + 1
+      and to.fillings == from.fillings
+    :blank(blank) => from.used < to.used <= sentence.size
+      and blank.names.has(sentence[from.used..to.used])
+      and to.fillings
+        == from.fillings + [Filling { label: blank.label, start: from.used, end: to.used }]
+    :sequence(parts) => lead_in_turn(parts, parts.size, sentence, from, to)
+    :choice(options) => any option in options { leads(option, sentence, from, to) }
+  }
+}
+
+// The same, for the first `count` of some patterns, one after another.
+pub spec fn lead_in_turn(
+  parts: [Pattern],
+  count: Int,
+  sentence: [Word],
+  from: Progress,
+  to: Progress,
+) -> Bool {
+  if not 0 < count <= parts.size { return from == to }
+  any middle: Progress {
+    lead_in_turn(parts, count - 1, sentence, from, middle)
+      and leads(parts[count - 1], sentence, middle, to)
+  }
+}
+
+// Does the pattern match the whole sentence, with its blanks filled in this way?
+pub spec fn matches(pattern: Pattern, sentence: [Word], fillings: List<Filling>) -> Bool {
+  any to: Progress {
+    to.used == sentence.size
+      and to.fillings == fillings
+      and leads(pattern, sentence, Progress { used: 0, fillings: [] }, to)
+  }
+}
+
+fn after_word(word: Word, sentence: [Word], starts: Set<Progress>) -> Set<Progress> {
+  claim every to: Progress {
+    result.has(to) == any from in starts { leads(:word(word), sentence, from, to) }
+  }
+
+  var ends = Set<Progress>()
+  for from in starts {
+    if from.used < sentence.size and sentence[from.used] == word {
+      ends.add(Progress { used: from.used + 1, fillings: from.fillings })
+    }
+  }
+
+  ends
+}
+
+fn after_blank(blank: Frozen<Blank>, sentence: [Word], from: Progress) -> Set<Progress> {
+  claim every to: Progress { result.has(to) == leads(:blank(blank), sentence, from, to) }
+
+  var ends = Set<Progress>()
+  for last in from.used..min(sentence.size, from.used + blank.longest_name) {
+    invariant every to: Progress {
+      ends.has(to) == (to.used <= last and leads(:blank(blank), sentence, from, to))
+    }
+
+    if not blank.names.has(sentence[from.used..last + 1]) { continue }
+    filling = Filling { label: blank.label, start: from.used, end: last + 1 }
+    ends.add(Progress { used: last + 1, fillings: copy from.fillings + [filling] })
+  }
+
+  ends
+}
+
+// Follows all the ways to match at once. Backtracking would take exponential time on "[a] [a] …".
+fn after(pattern: Pattern, sentence: [Word], starts: Set<Progress>) -> Set<Progress> {
+  claim every to: Progress {
+    result.has(to) == any from in starts { leads(pattern, sentence, from, to) }
+  }
+
+  if starts.is_empty() { return Set() }
+
+  match pattern {
+    :word(word) => after_word(word, sentence, starts)
+    :blank(blank) => {
+      var ends = Set<Progress>()
+      for from in starts { ends.add_all(after_blank(blank, sentence, from)) }
+      ends
+    }
+    :sequence(parts) => {
+      var ends = copy starts
+      for done, part in parts {
+        invariant every to: Progress {
+          ends.has(to) == any from in starts { lead_in_turn(parts, done, sentence, from, to) }
+        }
+
+        ends = after(part, sentence, ends)
+      }
+
+      ends
+    }
+    :choice(options) => {
+      var ends = Set<Progress>()
+      for done, option in options {
+        invariant every to: Progress {
+          ends.has(to) == any from in starts {
+            any i in 0..done { leads(options[i], sentence, from, to) }
+          }
+        }
+
+        ends.add_all(after(option, sentence, starts))
+      }
+
+      ends
+    }
+  }
+}
+
+// Returns each way to fill the blanks so that the pattern matches the whole sentence.
+pub fn Pattern.ways_to_match(self, sentence: [Word]) -> List<List<Filling>> {
+  claim every fillings: List<Filling> { result.has(fillings) == matches(self, sentence, fillings) }
+
+  ends = after(self, sentence, Set.of([Progress { used: 0, fillings: [] }]))
+  ends.keys().filter(end => end.used == sentence.size).map(end => end.fillings)
+}
