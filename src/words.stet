@@ -11,6 +11,9 @@ fn is_closing_punctuation(c: Char) -> Bool {
   c is '.' | ',' | ';' | ':' | '!' | '?' | '…' or is_opening_punctuation(c)
 }
 
+// Can this character stand next to a word without being part of it?
+pub fn is_boundary(c: Char) -> Bool { c.is_space() or c == '%' or is_closing_punctuation(c) }
+
 fn without_punctuation(word: Str) -> Str {
   (_, rest) = unicode.split_prefix_where(word, is_opening_punctuation)
   unicode.split_suffix_where(rest, is_closing_punctuation).0

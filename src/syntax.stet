@@ -1,0 +1,87 @@
+// Splits a phrase file into lines, and each line into a heading and the tokens of its pattern.
+import scan
+import unicode
+import ./problem { BadLine, Problem }
+import ./words { Word }
+
+pub type Heading = phrase(action: Text, priority: Int)
+pub type Token = word(Word) | mark(Char)
+pub data Line { number: Int, heading: Heading, tokens: List<Token> }
+
+fn is_opener(c: Char) -> Bool { c is '(' | '[' | '<' | '{' }
+fn is_closer(c: Char) -> Bool { c is ')' | ']' | '>' | '}' }
+fn is_mark(c: Char) -> Bool { is_opener(c) or is_closer(c) or c == '|' }
+
+// Marks count as letters, since many scripts write their vowels with them.
+fn is_label_char(c: Char) -> Bool {
+  unicode.is_letter(c)
+    or unicode.is_digit(c)
+    or c is '_' | '-'
+    or unicode.category(c) is :nonspacing_mark | :spacing_mark
+}
+
+fn parse_label(text: Str) -> Text {
+  if text.is_empty() or not text.chars.all(is_label_char) { fail Problem.bad_label(text) }
+  unicode.name_key(text)
+}
+
+fn parse_heading(text: Str) -> Heading {
+  match unicode.words(text) {
+    [action] => :phrase(parse_label(action), 0)
+    [action, keyword, number] if unicode.equals_no_case(keyword, "priority") => {
+      priority = number.to_int() else fail Problem.bad_priority
+      :phrase(parse_label(action), priority)
+    }
+    else => fail Problem.bad_heading
+  }
+}
+
+// "light[s]" looks like one word, but would be read as two.
+fn has_bracket_inside_word(text: Str) -> Bool {
+  var previous: Char = ' '
+  for c in text.chars {
+    ends_word = is_closer(previous) or not (is_mark(previous) or words.is_boundary(previous))
+    starts_word = is_opener(c) or not (is_mark(c) or words.is_boundary(c))
+    if ends_word and starts_word and (is_closer(previous) or is_opener(c)) { return true }
+    previous = c
+  }
+
+  false
+}
+
+fn parse_tokens(text: Str) -> List<Token> {
+  if has_bracket_inside_word(text) { fail Problem.bracket_inside_word }
+
+  var input = scan.new(text), tokens = List<Token>()
+  loop {
+    for word in words.split(input.eat_chars_while(c => not is_mark(c))) { tokens.push(:word(word)) }
+    mark = input.next() else return tokens
+    tokens.push(:mark(mark))
+  }
+}
+
+fn parse_line(number: Int, text: Str) -> Line {
+  (heading, some(pattern)) = text.cut(':') else fail Problem.bad_heading
+  Line { number, heading: parse_heading(heading), tokens: parse_tokens(pattern) }
+}
+
+// Within a line, a comment's # has to stand alone, so that "lamp #2" can be a name.
+fn without_comment(line: Str) -> Text {
+  parts = unicode.words(line)
+  if parts.first() is some(first) and first.starts_with("#") { return "" }
+  parts[..parts.find("#") else parts.size].join(" ")
+}
+
+// Leaves out the lines that are blank, or have only a comment.
+pub fn parse_lines(file: Str) -> List<Line> {
+  var lines = List<Line>()
+  for index, line in file.trim_prefix("\u{feff}").lines() {
+    text = without_comment(line)
+    if text.is_empty() { continue }
+    lines.push(parse_line(index + 1, text) catch problem {
+      fail BadLine { line: index + 1, problem }
+    })
+  }
+
+  lines
+}
