@@ -1,11 +1,19 @@
 // Reads a phrase file into the phrases that it teaches.
+import graph
 import ./pattern { Pattern }
 import ./problem { BadLine, Problem }
-import ./syntax { Token }
+import ./syntax { Line, Symbol, Token }
 
 pub data Phrase { line: Int, action: Text, priority: Int, pattern: Pattern }
 
-type Parser { tokens: [Token], at: Size = 0 }
+// What each symbol stands for, with the symbols that it uses written out.
+type Definitions = Map<Symbol, Pattern>
+
+fn look_up(definitions: Definitions, symbol: Symbol) -> read Pattern {
+  definitions.get(symbol) else fail Problem.undefined(symbol.spelling())
+}
+
+type Parser { definitions: read Definitions, tokens: [Token], at: Size = 0 }
 
 fn Parser.eat(edit self, mark: Char) -> Bool {
   is_next = @tokens.get(@at) is some(:mark(next)) and next == mark
@@ -27,6 +35,7 @@ fn Parser.item(edit self) -> Pattern? {
 
   item: Pattern = match try @tokens.get(@at) {
     :word(word) => :word(word)
+    :symbol(symbol) => look_up(@definitions, symbol)
     :mark(_) => return none
   }
 
@@ -47,22 +56,77 @@ fn Parser.alternatives(edit self) -> Pattern {
   if options.size == 1 { options.remove(0) } else { :choice(options) }
 }
 
-fn parse_pattern(tokens: [Token]) -> Pattern {
-  var parser = Parser { tokens }
+fn parse_pattern(tokens: [Token], definitions: Definitions) -> Pattern {
+  var parser = Parser { definitions, tokens }
   whole = parser.alternatives()
   if tokens.get(parser.at) is some(:mark(mark)) { fail Problem.unexpected(mark) }
   whole
 }
 
-fn parse_phrase(line: syntax.Line) -> Phrase {
-  :phrase(action, priority) = line.heading
-  whole = parse_pattern(line.tokens)
+fn parse_phrase_pattern(tokens: [Token], definitions: Definitions) -> Pattern {
+  whole = parse_pattern(tokens, definitions)
   if not whole.ways_to_match([]).is_empty() { fail Problem.all_optional }
-  Phrase { line: line.number, action, priority, pattern: whole }
+  whole
+}
+
+fn defining_lines(lines: [Line]) -> Map<Symbol, Line> {
+  var found = Map<Symbol, Line>()
+  for line in lines {
+    :definition(symbol) = line.heading else continue
+    if found.get(symbol) is some(first) {
+      fail BadLine { line: line.number, problem: :defined_twice(symbol.spelling(), first.number) }
+    }
+
+    found[symbol] = copy line
+  }
+
+  found
+}
+
+// Puts each symbol after those that it uses, which can be done unless one refers to itself.
+fn in_order_of_use(lines: Map<Symbol, Line>) -> List<Symbol> {
+  var uses = List<(Symbol, Symbol)>()
+  for symbol, line in lines {
+    for token in line.tokens {
+      if token is :symbol(used) and lines.has(used) { uses.push((copy symbol, copy used)) }
+    }
+  }
+
+  match graph.dependency_order(lines.keys(), uses) {
+    :sorted(symbols) => symbols
+    :cycle(symbols) => {
+      problem = Problem.refers_to_itself(symbols.map(symbol => symbol.spelling()))
+      fail BadLine { line: lines[symbols[0]].number, problem }
+    }
+  }
+}
+
+fn parse_definitions(all_lines: [Line]) -> Definitions {
+  lines = defining_lines(all_lines)
+  var definitions: Definitions = Map()
+  for symbol in in_order_of_use(lines) {
+    line = lines[symbol]
+    definitions[symbol] = parse_pattern(line.tokens, definitions) catch problem {
+      fail BadLine { line: line.number, problem }
+    }
+  }
+
+  definitions
 }
 
 // Returns the phrases in the file's order.
 pub fn parse(file: Str) -> List<Phrase> {
-  syntax.parse_lines(file)
-    .map(line => parse_phrase(line) catch problem { fail BadLine { line: line.number, problem } })
+  lines = syntax.parse_lines(file)
+  definitions = parse_definitions(lines)
+  var phrases = List<Phrase>()
+  for line in lines {
+    :phrase(action, priority) = line.heading else continue
+    whole = parse_phrase_pattern(line.tokens, definitions) catch problem {
+      fail BadLine { line: line.number, problem }
+    }
+
+    phrases.push(Phrase { line: line.number, action, priority, pattern: whole })
+  }
+
+  phrases
 }

@@ -11,10 +11,13 @@ pub type Problem =
   | bracket_inside_word
   | no_words
   | all_optional
+  | undefined(Text)
+  | defined_twice(Text, first_line: Int)
+  | refers_to_itself(cycle: List<Text>)
 
 pub fn Problem.message(self) -> Text {
   match self {
-    :bad_heading => "expected `ACTION: PATTERN` or `ACTION priority N: PATTERN`"
+    :bad_heading => "expected `ACTION [priority N]: PATTERN` or `<PART> = PATTERN`"
     :bad_label(label) => "\"{label}\" isn't a label: use letters, digits, _ and -"
     :bad_priority => "a priority is a whole number that fits in 64 bits"
     :missing(mark) => "expected `{mark}`"
@@ -22,5 +25,8 @@ pub fn Problem.message(self) -> Text {
     :bracket_inside_word => "brackets go around whole words: write (light | lights), not light[s]"
     :no_words => "a pattern, a pair of brackets or an alternative has no words"
     :all_optional => "every word is optional, so silence would trigger this action"
+    :undefined(symbol) => "{symbol} isn't defined"
+    :defined_twice(symbol, first_line) => "{symbol} is already defined on line {first_line}"
+    :refers_to_itself(cycle) => "{cycle[0]} refers to itself: {cycle.join(" -> ")} -> {cycle[0]}"
   }
 }

@@ -4,8 +4,17 @@ import unicode
 import ./problem { BadLine, Problem }
 import ./words { Word }
 
-pub type Heading = phrase(action: Text, priority: Int)
-pub type Token = word(Word) | mark(Char)
+// Something that one line defines, and that other lines can use.
+pub type Symbol = part(Text)
+
+pub fn Symbol.spelling(self) -> Text {
+  match self {
+    :part(label) => "<{label}>"
+  }
+}
+
+pub type Heading = phrase(action: Text, priority: Int) | definition(Symbol)
+pub type Token = word(Word) | mark(Char) | symbol(Symbol)
 pub data Line { number: Int, heading: Heading, tokens: List<Token> }
 
 fn is_opener(c: Char) -> Bool { c is '(' | '[' | '<' | '{' }
@@ -25,7 +34,19 @@ fn parse_label(text: Str) -> Text {
   unicode.name_key(text)
 }
 
-fn parse_heading(text: Str) -> Heading {
+fn parse_label_before(edit input: scan.Scanner, closer: Char) -> Text {
+  label = input.eat_chars_while(c => not is_mark(c))
+  if input.next() != closer { fail Problem.missing(closer) }
+  parse_label(label.trim())
+}
+
+// Returns none, and reads nothing, unless a symbol comes next.
+fn parse_symbol(edit input: scan.Scanner) -> Symbol? {
+  if input.eat("<") { return :part(parse_label_before(edit input, '>')) }
+  none
+}
+
+fn parse_phrase_heading(text: Str) -> Heading {
   match unicode.words(text) {
     [action] => :phrase(parse_label(action), 0)
     [action, keyword, number] if unicode.equals_no_case(keyword, "priority") => {
@@ -55,14 +76,30 @@ fn parse_tokens(text: Str) -> List<Token> {
   var input = scan.new(text), tokens = List<Token>()
   loop {
     for word in words.split(input.eat_chars_while(c => not is_mark(c))) { tokens.push(:word(word)) }
-    mark = input.next() else return tokens
-    tokens.push(:mark(mark))
+    if parse_symbol(edit input) is some(symbol) {
+      tokens.push(:symbol(symbol))
+    } else {
+      mark = input.next() else return tokens
+      tokens.push(:mark(mark))
+    }
   }
 }
 
+fn parse_heading(edit input: scan.Scanner) -> Heading {
+  if parse_symbol(edit input) is some(symbol) {
+    if not input.eat_token("=") { fail Problem.missing('=') }
+    return :definition(symbol)
+  }
+
+  text = input.eat_until(':')
+  if not input.eat(":") { fail Problem.bad_heading }
+  parse_phrase_heading(text)
+}
+
 fn parse_line(number: Int, text: Str) -> Line {
-  (heading, some(pattern)) = text.cut(':') else fail Problem.bad_heading
-  Line { number, heading: parse_heading(heading), tokens: parse_tokens(pattern) }
+  var input = scan.new(text)
+  heading = parse_heading(edit input)
+  Line { number, heading, tokens: parse_tokens(input.rest) }
 }
 
 // Within a line, a comment's # has to stand alone, so that "lamp #2" can be a name.
