@@ -1,6 +1,6 @@
 // Reads a phrase file into the phrases that it teaches.
 import graph
-import ./pattern { Pattern }
+import ./pattern { Blank, Name, Pattern }
 import ./problem { BadLine, Problem }
 import ./syntax { Line, Symbol, Token }
 
@@ -36,6 +36,7 @@ fn Parser.item(edit self) -> Pattern? {
   item: Pattern = match try @tokens.get(@at) {
     :word(word) => :word(word)
     :symbol(symbol) => look_up(@definitions, symbol)
+    :range(_, _) => fail Problem.misplaced_range
     :mark(_) => return none
   }
 
@@ -60,7 +61,49 @@ fn parse_pattern(tokens: [Token], definitions: Definitions) -> Pattern {
   var parser = Parser { definitions, tokens }
   whole = parser.alternatives()
   if tokens.get(parser.at) is some(:mark(mark)) { fail Problem.unexpected(mark) }
+  _ = blank_labels(whole)
   whole
+}
+
+// Fails if one sentence could fill a blank twice, since an action gets one name for each blank.
+fn blank_labels(whole: Pattern) -> Set<Text> {
+  var labels = Set<Text>()
+  match whole {
+    :word(_) => {}
+    :blank(blank) => labels.add(blank.label)
+    :choice(options) => for option in options { labels.add_all(blank_labels(option)) }
+    :sequence(parts) => for part in parts {
+      for label in blank_labels(part) {
+        if not labels.add(label) { fail Problem.filled_twice(label) }
+      }
+    }
+  }
+
+  labels
+}
+
+// Reads what stands between two bars in a blank's list.
+fn parse_names(entry: [Token], definitions: Definitions) -> List<Name> {
+  match entry {
+    [] => fail Problem.no_words
+    [:range(low, high)] => List.filled_by(high - low + 1, offset => ["{low + offset}"])
+    [:symbol(:blank(label))] => {
+      :blank(other) = look_up(definitions, :blank(label)) else panic("a blank is defined as one")
+      other.names.keys()
+    }
+    else => [entry.map(token => if token is :word(word) { word } else { fail Problem.bad_name })]
+  }
+}
+
+fn parse_definition(symbol: Symbol, tokens: [Token], definitions: Definitions) -> Pattern {
+  match symbol {
+    :part(_) => parse_pattern(tokens, definitions)
+    :blank(label) => {
+      entries = tokens.split_where(token => token == :mark('|'))
+      names = entries.flat_map(entry => parse_names(entry, definitions))
+      :blank(Frozen.of(Blank(label, Set.of(names))))
+    }
+  }
 }
 
 fn parse_phrase_pattern(tokens: [Token], definitions: Definitions) -> Pattern {
@@ -106,7 +149,7 @@ fn parse_definitions(all_lines: [Line]) -> Definitions {
   var definitions: Definitions = Map()
   for symbol in in_order_of_use(lines) {
     line = lines[symbol]
-    definitions[symbol] = parse_pattern(line.tokens, definitions) catch problem {
+    definitions[symbol] = parse_definition(symbol, line.tokens, definitions) catch problem {
       fail BadLine { line: line.number, problem }
     }
   }

@@ -95,3 +95,40 @@ test "of all the ways that three parts can use each other, just those with a loo
     }
   }
 }
+
+test "a blank lists names, ranges and the names of other blanks" {
+  file = "go: go \{place}\n\{place} = \{room} | 8..10 | Back Garden\n\{room} = living room"
+  expect accepts(file, "go {each("living room", "8", "9", "10", "back garden")}")
+  expect not accepts(file, "go {each("", "living", "7", "11", "8..10", "living garden")}")
+}
+
+test "a blank's list has nothing else" {
+  expect parse("\{a} = {each("[the] hall", "<b>", "big \{b}", "room 1..3")}") fails BadLine {
+    line: 1,
+    problem: :bad_name,
+  }
+
+  expect parse("\{a} = {each("", "x |", "x || y")}") fails BadLine { line: 1, problem: :no_words }
+  expect complaint("\{a} = \{b}") == "1: \{b} isn't defined"
+  expect complaint("<a> = x\non: \{a}") == "2: \{a} isn't defined"
+}
+
+test "a range is checked" {
+  expect parse("\{a} = {each("0..9999", "5..5")}").is_empty()
+  expect parse(
+    "\{a} = {each("0..10000", "2..1", "-1..5", "a..z", "..5", "0 .. 5")}"
+  ) fails BadLine { line: 1, problem: :bad_range }
+  expect parse("dim: dim to 0..100") fails BadLine { line: 1, problem: :misplaced_range }
+}
+
+test "a blank that refers to itself is rejected" {
+  expect complaint(`{a} = x | {a}`) == `1: {a} refers to itself: {a} -> {a}`
+  expect complaint("\{a} = \{b}\n\{b} = x | \{a}") == `1: {a} refers to itself: {a} -> {b} -> {a}`
+}
+
+test "a sentence fills each blank at most once" {
+  definitions = "\{room} = hall\n<there> = in \{room}\n"
+  expect accepts(definitions + `on: {room} on | on <there>`, "on in hall")
+  expect complaint(definitions + `on: {room} on [<there>]`)
+    == "3: \{room} could be filled twice: define `\{other} = \{room}` for one"
+}

@@ -14,10 +14,14 @@ pub type Problem =
   | undefined(Text)
   | defined_twice(Text, first_line: Int)
   | refers_to_itself(cycle: List<Text>)
+  | bad_name
+  | bad_range
+  | misplaced_range
+  | filled_twice(label: Text)
 
 pub fn Problem.message(self) -> Text {
   match self {
-    :bad_heading => "expected `ACTION [priority N]: PATTERN` or `<PART> = PATTERN`"
+    :bad_heading => "expected `ACTION: PATTERN`, `<PART> = PATTERN` or `\{BLANK} = NAME | NAME`"
     :bad_label(label) => "\"{label}\" isn't a label: use letters, digits, _ and -"
     :bad_priority => "a priority is a whole number that fits in 64 bits"
     :missing(mark) => "expected `{mark}`"
@@ -28,5 +32,10 @@ pub fn Problem.message(self) -> Text {
     :undefined(symbol) => "{symbol} isn't defined"
     :defined_twice(symbol, first_line) => "{symbol} is already defined on line {first_line}"
     :refers_to_itself(cycle) => "{cycle[0]} refers to itself: {cycle.join(" -> ")} -> {cycle[0]}"
+    :bad_name => "between its bars, a blank lists plain words, a range or another blank"
+    :bad_range => "a range is written like 0..100, low end first, with numbers from 0 to 9999"
+    :misplaced_range => "a range can only be in a blank's list, as in `\{level} = 0..100`"
+    :filled_twice(label) =>
+      "\{{label}} could be filled twice: define `\{other} = \{{label}}` for one"
   }
 }

@@ -5,16 +5,20 @@ import ./problem { BadLine, Problem }
 import ./words { Word }
 
 // Something that one line defines, and that other lines can use.
-pub type Symbol = part(Text)
+pub type Symbol = part(Text) | blank(Text)
 
 pub fn Symbol.spelling(self) -> Text {
   match self {
     :part(label) => "<{label}>"
+    :blank(label) => "\{{label}}"
   }
 }
 
+// Each number in a range becomes a name, so a slip such as 0..1000000000 would use up the memory.
+pub type RangeEnd = Int where 0 <= it <= 9999
+
 pub type Heading = phrase(action: Text, priority: Int) | definition(Symbol)
-pub type Token = word(Word) | mark(Char) | symbol(Symbol)
+pub type Token = word(Word) | mark(Char) | symbol(Symbol) | range(low: RangeEnd, high: RangeEnd)
 pub data Line { number: Int, heading: Heading, tokens: List<Token> }
 
 fn is_opener(c: Char) -> Bool { c is '(' | '[' | '<' | '{' }
@@ -43,6 +47,7 @@ fn parse_label_before(edit input: scan.Scanner, closer: Char) -> Text {
 // Returns none, and reads nothing, unless a symbol comes next.
 fn parse_symbol(edit input: scan.Scanner) -> Symbol? {
   if input.eat("<") { return :part(parse_label_before(edit input, '>')) }
+  if input.eat("\{") { return :blank(parse_label_before(edit input, '}')) }
   none
 }
 
@@ -70,12 +75,23 @@ fn has_bracket_inside_word(text: Str) -> Bool {
   false
 }
 
+fn parse_range_end(digits: Str) -> RangeEnd? { RangeEnd.of(try digits.parse_digits(10)) }
+
+fn parse_word(word: Word) -> Token {
+  (first, some(last)) = word.cut_text("..") else return :word(word)
+  low = parse_range_end(first) else fail Problem.bad_range
+  high = parse_range_end(last) else fail Problem.bad_range
+  if low > high { fail Problem.bad_range }
+  :range(low, high)
+}
+
 fn parse_tokens(text: Str) -> List<Token> {
   if has_bracket_inside_word(text) { fail Problem.bracket_inside_word }
+  if text.contains(" .. ") { fail Problem.bad_range }  // The dots would pass for punctuation.
 
   var input = scan.new(text), tokens = List<Token>()
   loop {
-    for word in words.split(input.eat_chars_while(c => not is_mark(c))) { tokens.push(:word(word)) }
+    tokens += words.split(input.eat_chars_while(c => not is_mark(c))).map(parse_word)
     if parse_symbol(edit input) is some(symbol) {
       tokens.push(:symbol(symbol))
     } else {
