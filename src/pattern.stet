@@ -19,8 +19,8 @@ pub type Pattern =
   | sequence(List<Pattern>)
   | choice(List<Pattern>)
 
-// Says that the words from `start` up to `end` of a sentence fill the blank with this label.
-pub data Filling { label: Text, start: Size, end: Size }
+// Says that a blank is filled with a name, which begins at this index among a sentence's words.
+pub data Filling { label: Text, name: Name, start: Size }
 
 // How many of a sentence's words have been matched, and the blanks that they filled.
 pub data Progress { used: Size, fillings: List<Filling> }
@@ -35,7 +35,8 @@ pub spec fn leads(pattern: Pattern, sentence: [Word], from: Progress, to: Progre
     :blank(blank) => from.used < to.used <= sentence.size
       and blank.names.has(sentence[from.used..to.used])
       and to.fillings
-        == from.fillings + [Filling { label: blank.label, start: from.used, end: to.used }]
+        == from.fillings
+          + [Filling { label: blank.label, name: sentence[from.used..to.used], start: from.used }]
     :sequence(parts) => lead_in_turn(parts, parts.size, sentence, from, to)
     :choice(options) => any option in options { leads(option, sentence, from, to) }
   }
@@ -89,8 +90,9 @@ fn after_blank(blank: Frozen<Blank>, sentence: [Word], from: Progress) -> Set<Pr
       ends.has(to) == (to.used <= last and leads(:blank(blank), sentence, from, to))
     }
 
-    if not blank.names.has(sentence[from.used..last + 1]) { continue }
-    filling = Filling { label: blank.label, start: from.used, end: last + 1 }
+    name = sentence[from.used..last + 1]
+    if not blank.names.has(name) { continue }
+    filling = Filling { label: blank.label, name, start: from.used }
     ends.add(Progress { used: last + 1, fillings: copy from.fillings + [filling] })
   }
 

@@ -18,13 +18,14 @@ test "a pattern has to match the whole sentence" {
 
 test "a blank takes a whole name, and never a part of one" {
   room = blank("room", ["living room", "guest bedroom"])
-  expect ways(room, "living room") == [[Filling { label: "room", start: 0, end: 2 }]]
+  expect ways(room, "living room")
+    == [[Filling { label: "room", name: ["living", "room"], start: 0 }]]
   expect ways(room, each("living", "room", "living bedroom", "room living")).is_empty()
 }
 
 test "each way to fill the blanks is found" {
   pattern: Pattern = :sequence([blank("room", ["reading", "reading light"]), optional("light")])
-  expect ways(pattern, "reading light").map(fillings => fillings[0].end).sorted() == [1, 2]
+  expect ways(pattern, "reading light").map(fillings => fillings[0].name.size).sorted() == [1, 2]
 }
 
 test "many optional words give one way, and don't take long" {

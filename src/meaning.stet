@@ -1,0 +1,104 @@
+// Decides what a request means, given all the phrases.
+import ./pattern { Filling, matches }
+import ./phrases { Phrase }
+import ./words { Word }
+
+// One way in which one phrase matches a sentence.
+pub data Reading { line: Int, action: Text, priority: Int, fillings: List<Filling> }
+
+pub type Verdict =
+  | unknown
+  | understood(chosen: Reading, outranked: List<Reading>)
+  | ambiguous(tied: List<Reading>, outranked: List<Reading>)
+
+pub spec fn reads(phrase: Phrase, sentence: [Word], reading: Reading) -> Bool {
+  reading.line == phrase.line
+    and reading.action == phrase.action
+    and reading.priority == phrase.priority
+    and matches(phrase.pattern, sentence, reading.fillings)
+}
+
+pub spec fn is_reading(book: [Phrase], sentence: [Word], reading: Reading) -> Bool {
+  any phrase in book { reads(phrase, sentence, reading) }
+}
+
+// Is this a reading that no other one outranks?
+pub spec fn is_best(book: [Phrase], sentence: [Word], reading: Reading) -> Bool {
+  is_reading(book, sentence, reading) and every other: Reading {
+    if is_reading(book, sentence, other) { other.priority <= reading.priority }
+  }
+}
+
+// A meaning is an action, and a name for each of some blanks. Where the names stand doesn't matter.
+pub spec fn mean_the_same(a: Reading, b: Reading) -> Bool {
+  a.action == b.action
+    and every x in a.fillings {
+      any y in b.fillings { x.label == y.label and x.name == y.name }
+    }
+    and every y in b.fillings {
+      any x in a.fillings { x.label == y.label and x.name == y.name }
+    }
+}
+
+fn Reading.fills(self, wanted: Filling) -> Bool {
+  @fillings.any(filling => filling.label == wanted.label and filling.name == wanted.name)
+}
+
+pub fn Reading.agrees_with(self, other: Reading) -> Bool {
+  claim result == mean_the_same(self, other)
+
+  @action == other.action
+    and @fillings.all(filling => other.fills(filling))
+    and other.fillings.all(filling => @fills(filling))
+}
+
+pub fn readings_of(phrase: Phrase, sentence: [Word]) -> List<Reading> {
+  claim every reading: Reading { result.has(reading) == reads(phrase, sentence, reading) }
+
+  phrase.pattern.ways_to_match(sentence).map(fillings => {
+    Reading { line: phrase.line, action: phrase.action, priority: phrase.priority, fillings }
+  })
+}
+
+fn all_readings(book: [Phrase], sentence: [Word]) -> List<Reading> {
+  claim every reading: Reading { result.has(reading) == is_reading(book, sentence, reading) }
+
+  var readings = List<Reading>()
+  for done, phrase in book {
+    invariant every reading: Reading {
+      readings.has(reading) == any i in 0..done { reads(book[i], sentence, reading) }
+    }
+
+    readings += readings_of(phrase, sentence)
+  }
+
+  readings
+}
+
+pub fn interpret(book: [Phrase], request: [Word]) -> Verdict {
+  // A request is recognized just when some phrase matches it.
+  claim (result is :unknown) == not any reading: Reading { is_reading(book, request, reading) }
+
+  // Nothing is guessed: every other meaning that the request has is of a lower priority.
+  claim if result is :understood(chosen, _) {
+    is_best(book, request, chosen) and every other: Reading {
+      if is_reading(book, request, other) and not mean_the_same(chosen, other) {
+        other.priority < chosen.priority
+      }
+    }
+  }
+
+  // An ambiguous request has two meanings that no priority settles, and all the best are given.
+  claim if result is :ambiguous(tied, _) {
+    any a in tied {
+      any b in tied { not mean_the_same(a, b) }
+    } and every reading: Reading { tied.has(reading) == is_best(book, request, reading) }
+  }
+
+  readings = all_readings(book, request)
+  leader = readings.max_by(reading => reading.priority) else return :unknown
+  tied = readings.filter(reading => reading.priority == leader.priority)
+  outranked = readings.filter(reading => reading.priority < leader.priority)
+  if tied.all(reading => leader.agrees_with(reading)) { return :understood(leader, outranked) }
+  :ambiguous(tied, outranked)
+}

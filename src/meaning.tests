@@ -1,0 +1,45 @@
+import ./phrases
+import ./words
+
+fn lines_of(readings: [Reading]) -> List<Int> { readings.map(reading => reading.line) }
+
+// Gives the verdict, with the line of each reading in it.
+fn outline(lines: [Str], request: Str) -> Text {
+  match interpret(phrases.parse(lines.join("\n")), words.split(request)) {
+    :unknown => "unknown"
+    :understood(chosen, outranked) => "{chosen.line} over {lines_of(outranked)}"
+    :ambiguous(tied, outranked) => "ambiguous {lines_of(tied)} over {lines_of(outranked)}"
+  }
+}
+
+test "two actions make a request ambiguous" {
+  lines = ["dim: [turn] it down", "lower: turn it down [now]"]
+  expect outline(lines, "it down") == "1 over []"
+  expect outline(lines, "turn it down") == "ambiguous [1, 2] over []"
+  expect outline(lines, each("", "down")) == "unknown"
+  expect outline([], "down") == "unknown"
+}
+
+test "the highest priority settles it, wherever it's written" {
+  expect outline(["a: go", "b: go", "c priority 1: go"], "go") == "3 over [1, 2]"
+  expect outline(["a priority -1: go", "b: go"], "go") == "2 over [1]"
+  expect outline(["a priority 9: stop", "b: go"], "go") == "2 over []"
+}
+
+test "a tie at the top isn't settled" {
+  expect outline(["a priority 2: go", "b: go", "c priority 2: go"], "go")
+    == "ambiguous [1, 3] over [2]"
+}
+
+test "two phrases with the same meaning aren't ambiguous" {
+  expect outline(["a: go [on]", "a: go"], "go") == "1 over []"
+  expect outline([`a: {x} {y}`, `a: {y} {x}`, `{x} = 1..2`, `{y} = {x}`], "1 1") == "1 over []"
+}
+
+test "one action is ambiguous if its blanks can be filled in two ways" {
+  room = `{room} = reading | reading light`
+  expect outline([`dim: dim {room} [light]`, room], "dim reading light")
+    == "ambiguous [1, 1] over []"
+  expect outline([`dim: dim {room}`, "dim: dim reading", room], "dim reading")
+    == "ambiguous [1, 2] over []"
+}
