@@ -1,6 +1,8 @@
 // What a pattern is, which sentences it matches, and how its blanks are filled.
 import ./words { Word }
 
+part proofs/pattern
+
 // One of the things that can fill a blank, such as "living room".
 pub type Name = List<Word>
 
@@ -149,4 +151,30 @@ pub fn Pattern.ways_to_match(self, sentence: [Word]) -> List<List<Filling>> {
 
   ends = after(self, sentence, Set.of([Progress { used: 0, fillings: [] }]))
   ends.keys().filter(end => end.used == sentence.size).map(end => end.fillings)
+}
+
+// Does the pattern have a blank with this label, whose list has exactly this name?
+pub spec fn offers(pattern: Pattern, label: Text, name: Name) -> Bool {
+  match pattern {
+    :word(_) => false
+    :blank(blank) => blank.label == label and blank.names.has(name)
+    :sequence(parts) => any part in parts { offers(part, label, name) }
+    :choice(options) => any option in options { offers(option, label, name) }
+  }
+}
+
+// Is this a name from the blank's list, said in full, with no other word in the middle of it?
+pub spec fn is_whole(filling: Filling, pattern: Pattern, sentence: [Word]) -> Bool {
+  offers(pattern, filling.label, filling.name)
+    and filling.start + filling.name.size <= sentence.size
+    and sentence[filling.start..filling.start + filling.name.size] == filling.name
+}
+
+pub proof fn names_stay_whole(pattern: Pattern, sentence: [Word], fillings: List<Filling>) {
+  require matches(pattern, sentence, fillings)
+  claim every filling in fillings { is_whole(filling, pattern, sentence) }
+
+  prove every filling in fillings { is_whole(filling, pattern, sentence) } by {
+    adds_only_whole_names(pattern, sentence, filling)
+  }
 }
