@@ -1,0 +1,36 @@
+// Words the program's answers, as lines of text.
+import ./meaning { Reading, Verdict }
+import ./words { Word }
+
+// Writes the sentence with its blanks marked, as in "dim the {room = living room}".
+fn with_blanks_marked(sentence: [Word], reading: Reading) -> Text {
+  var pieces = List<Text>(), at = 0
+  for filling in reading.fillings {
+    pieces.extend(sentence[at..filling.start])
+    pieces.push("\{{filling.label} = {filling.name.join(" ")}}")
+    at = filling.start + filling.name.size
+  }
+
+  pieces.extend(sentence[at..])
+  pieces.join(" ")
+}
+
+fn explain(sentence: [Word], reading: Reading) -> Text {
+  priority = if reading.priority == 0 { "" } else { ", priority {reading.priority}" }
+  "{reading.action} (line {reading.line}{priority}): {with_blanks_marked(sentence, reading)}"
+}
+
+fn answer(label: Str, request: [Word], best: [Reading], outranked: [Reading]) -> List<Text> {
+  var lines: List<Text> = ["{label}: \"{request.join(" ")}\""]
+  for reading in best { lines.push("  {explain(request, reading)}") }
+  for reading in outranked { lines.push("  outranked: {explain(request, reading)}") }
+  lines
+}
+
+pub fn of_request(request: [Word], verdict: Verdict) -> List<Text> {
+  match verdict {
+    :unknown => answer("unknown", request, [], [])
+    :understood(chosen, outranked) => answer("understood", request, [chosen], outranked)
+    :ambiguous(tied, outranked) => answer("ambiguous", request, tied, outranked)
+  }
+}
