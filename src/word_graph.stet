@@ -1,0 +1,68 @@
+// Compiles patterns into a graph without cycles. A pattern's sentences are spelled by the paths
+// from its start to the end, which all the patterns share.
+import ./pattern { Blank, Pattern }
+import ./words { Word }
+
+pub type NodeId = Size
+pub const end: NodeId = 0
+
+pub data Edge { to: NodeId }
+
+// A skip leads to another node without a word, past something optional.
+pub data Node { edges: Map<Word, List<Edge>> = Map(), skips: List<NodeId> = [] }
+
+pub type WordGraph { pub readonly nodes: List<Node> }
+
+pub fn WordGraph.new() -> WordGraph { WordGraph { nodes: [Node {}] } }
+
+fn WordGraph.add_node(edit self) -> NodeId {
+  @nodes.push(Node {})
+  @nodes.size - 1
+}
+
+fn WordGraph.add_edge(edit self, from: NodeId, word: Word, edge: Edge) {
+  @nodes[from].edges.get_or_insert(word, []).push(edge)
+}
+
+// Names that begin alike share nodes, so comparing two blanks doesn't try each pair of names.
+fn WordGraph.connect_names(edit self, blank: Blank, from: NodeId, to: NodeId) {
+  var node_after = Map<(NodeId, Word), NodeId>()
+  for name in blank.names {
+    var at = from
+    for word in name[..name.size - 1] {
+      at = node_after.get_or_insert_by((at, copy word), () => {
+        node = @add_node()
+        @add_edge(at, word, Edge { to: node })
+        node
+      })
+    }
+
+    @add_edge(at, name[name.size - 1], Edge { to })
+  }
+}
+
+// Adds paths that spell the pattern's sentences. None leads back into `from` or onward from `to`,
+// so alternatives can share those two nodes without mixing.
+fn WordGraph.connect(edit self, pattern: Pattern, from: NodeId, to: NodeId) {
+  match pattern {
+    :word(word) => @add_edge(from, word, Edge { to })
+    :blank(blank) => @connect_names(blank, from, to)
+    :choice(options) => for option in options { @connect(option, from, to) }
+    :sequence([]) => @nodes[from].skips.push_unique(to)
+    :sequence(parts) => {
+      var at = from
+      for index, part in parts {
+        next = if index == parts.size - 1 { to } else { @add_node() }
+        @connect(part, at, next)
+        at = next
+      }
+    }
+  }
+}
+
+// Returns the node where the pattern starts.
+pub fn WordGraph.add(edit self, pattern: Pattern) -> NodeId {
+  start = @add_node()
+  @connect(pattern, start, end)
+  start
+}
