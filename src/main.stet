@@ -3,16 +3,18 @@ import cli
 import io
 import printf
 import system
+import ./collisions
 import ./meaning
 import ./phrases { Phrase }
 import ./problem { BadLine }
 import ./report
 import ./words
 
-// Reads a file of voice phrases, and finds out what sentences mean.
+// Reads a file of voice phrases, and finds the sentences that mean two things.
 data Options { command: Command }
 
 type Command =
+  | check(file: cli.File)                     // print a shortest sentence for each collision
   | match(file: cli.File, words: List<Text>)  // explain a request, or each line of standard input
 
 Options is cli.Cli { command as "COMMAND" }
@@ -35,6 +37,14 @@ fn load(file: cli.File) -> List<Phrase> {
 
 fn print(lines: [Text]) {
   for line in lines { Console.print(printf.replace_control_chars(line)) }
+}
+
+fn check(book: [Phrase]) -> u8 {
+  found = collisions.find(book)
+  for collision in found { print(report.of_collision(collision) + [""]) }
+  ambiguous = found.count(collision => collision.settled_by is none)
+  print([report.summary(book.size, ambiguous, found.size - ambiguous)])
+  if ambiguous > 0 { Status.ambiguous.exit_code } else { Status.clear.exit_code }
 }
 
 fn match_request(book: [Phrase], text: Str) -> u8 {
@@ -60,6 +70,7 @@ fn match_typed_requests(book: [Phrase]) -> u8 {
 
 fn run(command: Command) -> u8 {
   match command {
+    :check(file) => check(load(file))
     :match(file, []) => match_typed_requests(load(file))
     :match(file, request) => match_request(load(file), request.join(" "))
   }

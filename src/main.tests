@@ -62,3 +62,31 @@ test "a file that's missing or wrong is refused" with scenarios {
     expect run_command("").exit_code == 2
   })
 }
+
+test "check prints each collision, and fails if one is ambiguous" with scenarios {
+  with_tool(() => {
+    expect run_command("check home") == printed(1, [
+      `settled: "turn on the reading light"`,
+      `  room_on (line 9): turn on the {room = reading} light`,
+      `  lamp_on (line 14, priority 1): turn on the {lamp = reading light}`,
+      `  lamp_on (line 14) has a higher priority`,
+      "",
+      `ambiguous: "turn the reading light down"`,
+      `  dim_room (line 12): turn the {room = reading} light down`,
+      `  dim_lamp (line 13): turn the {lamp = reading light} down`,
+      "",
+      `6 phrases, 2 collisions: 1 ambiguous, 1 settled`,
+    ])
+  })
+}
+
+test "check passes once nothing is ambiguous" with scenarios {
+  with_tool(() => {
+    write_file("home", home.replace("dim_lamp:", "dim_lamp priority 1:"))
+    result = run_command("check home")
+    expect result.exit_code == 0 and result.stdout.ends_with("0 ambiguous, 2 settled\n")
+
+    write_file("home", "on: lights on")
+    expect run_command("check home") == printed(0, ["1 phrase, no collisions"])
+  })
+}

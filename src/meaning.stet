@@ -60,19 +60,35 @@ pub fn readings_of(phrase: Phrase, sentence: [Word]) -> List<Reading> {
   })
 }
 
-fn all_readings(book: [Phrase], sentence: [Word]) -> List<Reading> {
-  claim every reading: Reading { result.has(reading) == is_reading(book, sentence, reading) }
+// Returns the readings whose priority is at least `lowest`.
+fn readings_from(book: [Phrase], sentence: [Word], lowest: i128) -> List<Reading> {
+  claim every reading: Reading {
+    result.has(reading) == (reading.priority >= lowest and is_reading(book, sentence, reading))
+  }
 
   var readings = List<Reading>()
   for done, phrase in book {
     invariant every reading: Reading {
-      readings.has(reading) == any i in 0..done { reads(book[i], sentence, reading) }
+      readings.has(reading)
+        == (reading.priority >= lowest and any i in 0..done { reads(book[i], sentence, reading) })
     }
 
-    readings += readings_of(phrase, sentence)
+    if phrase.priority >= lowest { readings += readings_of(phrase, sentence) }
   }
 
   readings
+}
+
+// Returns one of the sentence's best readings, if those outrank this priority.
+pub fn best_above(book: [Phrase], sentence: [Word], priority: Int) -> Reading? {
+  claim match result {
+    some(best) => is_best(book, sentence, best) and best.priority > priority
+    none => every other: Reading {
+      if is_reading(book, sentence, other) { other.priority <= priority }
+    }
+  }
+
+  readings_from(book, sentence, i128(priority) + 1).max_by(reading => reading.priority)
 }
 
 pub fn interpret(book: [Phrase], request: [Word]) -> Verdict {
@@ -95,7 +111,7 @@ pub fn interpret(book: [Phrase], request: [Word]) -> Verdict {
     } and every reading: Reading { tied.has(reading) == is_best(book, request, reading) }
   }
 
-  readings = all_readings(book, request)
+  readings = readings_from(book, request, Int.min_value())
   leader = readings.max_by(reading => reading.priority) else return :unknown
   tied = readings.filter(reading => reading.priority == leader.priority)
   outranked = readings.filter(reading => reading.priority < leader.priority)

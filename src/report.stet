@@ -1,4 +1,5 @@
 // Words the program's answers, as lines of text.
+import ./collisions { Collision }
 import ./meaning { Reading, Verdict }
 import ./words { Word }
 
@@ -33,4 +34,18 @@ pub fn of_request(request: [Word], verdict: Verdict) -> List<Text> {
     :understood(chosen, outranked) => answer("understood", request, [chosen], outranked)
     :ambiguous(tied, outranked) => answer("ambiguous", request, tied, outranked)
   }
+}
+
+pub fn of_collision(collision: Collision) -> List<Text> {
+  both = [collision.first, collision.second]
+  winner = collision.settled_by else return answer("ambiguous", collision.sentence, both, [])
+  answer("settled", collision.sentence, both, [])
+    + ["  {winner.action} (line {winner.line}) has a higher priority"]
+}
+
+pub fn summary(phrase_count: Int, ambiguous: Int, settled: Int) -> Text {
+  phrases = phrase_count.with_noun("phrase", "phrases")
+  if ambiguous + settled == 0 { return "{phrases}, no collisions" }
+  total = (ambiguous + settled).with_noun("collision", "collisions")
+  "{phrases}, {total}: {ambiguous.with_commas()} ambiguous, {settled.with_commas()} settled"
 }

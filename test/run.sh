@@ -29,6 +29,9 @@ expect_text out 'dim (line 2): turn the {room = living room} down'
 expect_exit 1 "$PROGRAM" match lights turn the hall down
 expect_exit 3 "$PROGRAM" match lights turn the living down
 
+expect_exit 1 "$PROGRAM" check lights
+expect_text out 'ambiguous: "turn the hall down"'
+
 expect_exit 2 "$PROGRAM" match missing hello
 expect_text err 'no such file or folder'
 
