@@ -1,7 +1,7 @@
 // Finds the sentences that mean two things. The word graphs only propose a sentence, and the proved
 // matcher has to confirm it before it's reported.
 import ./meaning { Reading, is_best, is_reading, mean_the_same }
-import ./overlap
+import ./overlap { Difference, Question }
 import ./phrases { Phrase }
 import ./word_graph { NodeId, WordGraph }
 import ./words { Word }
@@ -22,7 +22,7 @@ pub spec fn is_real(book: [Phrase], collision: Collision) -> Bool {
     }
 }
 
-// Two phrases, by their places in the book.
+// Two phrases, by their places in the book. They may be the same phrase.
 data Pair { first: Size, second: Size }
 
 fn confirm(book: [Phrase], pair: Pair, take sentence: List<Word>) -> Collision {
@@ -38,21 +38,32 @@ fn confirm(book: [Phrase], pair: Pair, take sentence: List<Word>) -> Collision {
   panic("the word graphs gave a sentence that doesn't have two meanings")
 }
 
-// `starts` has the node where each phrase starts.
-type Compiled { graph: WordGraph, starts: List<NodeId> }
+// For each phrase, this has the node where it starts and the numbers of its blanks' labels.
+type Compiled { graph: WordGraph, starts: List<NodeId>, labels: List<List<Int>> }
 
 fn compile(book: [Phrase]) -> Compiled {
   var graph = WordGraph()
   starts = book.map(phrase => graph.add(phrase.pattern))
-  Compiled { graph, starts }
+  labels = book.map(phrase => phrase.blank_labels.map(label => graph.label_number(label)))
+  Compiled { graph, starts, labels }
+}
+
+fn question_for(book: [Phrase], compiled: Compiled, pair: Pair) -> Question {
+  differences: List<Difference> = if book[pair.first].action != book[pair.second].action {
+    [:differ]
+  } else {
+    (compiled.labels[pair.first] + compiled.labels[pair.second]).map(
+      label => Difference.unfilled(label)
+    )
+  }
+
+  Question { left: compiled.starts[pair.first], right: compiled.starts[pair.second], differences }
 }
 
 fn collide(book: [Phrase], compiled: Compiled, pair: Pair) -> Collision? {
   claim if result is some(collision) { is_real(book, collision) }
 
-  if book[pair.first].action == book[pair.second].action { return none }
-  sentence =
-    try overlap.shortest(compiled.graph, compiled.starts[pair.first], compiled.starts[pair.second])
+  sentence = try overlap.shortest(compiled.graph, question_for(book, compiled, pair))
   confirm(book, pair, sentence)
 }
 
@@ -63,7 +74,7 @@ pub fn find(book: [Phrase]) -> List<Collision> {
   compiled = compile(book)
   var collisions = List<Collision>()
   for first in 0..book.size {
-    for second in first + 1..book.size {
+    for second in first..book.size {
       if collide(book, compiled, Pair { first, second }) is some(found) { collisions.push(found) }
     }
   }

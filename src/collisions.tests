@@ -21,3 +21,17 @@ test "a priority settles a collision, unless it's shared" {
   expect outline(["a: go", "b priority 1: go"]) == ["1 and 2: go, won by 2"]
   expect outline(["a priority 1: go", "b priority 1: go"]) == ["1 and 2: go"]
 }
+
+test "a phrase collides with itself if its blanks can be filled in two ways" {
+  expect outline([`dim: dim {room} [light]`, `{room} = hall | reading | reading light`])
+    == ["1 and 1: dim reading light"]
+  expect outline([`dim: dim {room} [light]`, `{room} = hall | reading | reading nook`]).is_empty()
+}
+
+test "two phrases of one action collide only where they fill a blank differently" {
+  blanks = "\{x} = 1..2\n\{y} = \{x}"
+  expect outline([`a: {x} to {y}`, `a: {y} to {x}`, blanks]) == ["1 and 2: 1 to 2"]
+  expect outline([`a: {x} to {y}`, `a: [from] {x} [to] {y}`, blanks]).is_empty()
+  expect outline([`a: go 2`, `a: go {x}`, blanks]) == ["1 and 2: go 2"]
+  expect outline([`a: {x} 2`, `a: 2 {x}`, blanks]).is_empty()
+}

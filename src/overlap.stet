@@ -1,11 +1,40 @@
 // Finds a shortest sentence that two patterns share, by walking their word graphs side by side.
-import ./word_graph { NodeId, WordGraph }
+import ./word_graph { Fill, NodeId, WordGraph }
 import ./words { Word }
 
-// Where the two walks stand after the same words.
-data State { left: NodeId, right: NodeId }
+// Whether the two walks mean different things. For one action, that takes a blank that they fill
+// differently. A state watches just one blank, since all of them would multiply the states.
+pub type Difference = differ | unfilled(label: Int) | only_left(Fill) | only_right(Fill)
 
-fn State.is_goal(self) -> Bool { @left == word_graph.end and @right == word_graph.end }
+fn name_for(label: Int, fill: Fill?) -> Int? {
+  if fill is some(filled) and filled.label == label { filled.name } else { none }
+}
+
+// Returns none once both walks have given the blank the same name, since neither fills it again.
+fn compare(label: Int, left: Int?, right: Int?) -> Difference? {
+  match (left, right) {
+    (none, none) => :unfilled(label)
+    (some(name), none) => :only_left(Fill { label, name })
+    (none, some(name)) => :only_right(Fill { label, name })
+    (some(a), some(b)) => if a == b { none } else { :differ }
+  }
+}
+
+fn Difference.after(self, left: Fill?, right: Fill?) -> Difference? {
+  match self {
+    :differ => :differ
+    :unfilled(label) => compare(label, name_for(label, left), name_for(label, right))
+    :only_left(fill) => compare(fill.label, fill.name, name_for(fill.label, right))
+    :only_right(fill) => compare(fill.label, name_for(fill.label, left), fill.name)
+  }
+}
+
+// Where the two walks stand after the same words.
+data State { left: NodeId, right: NodeId, difference: Difference }
+
+fn State.is_goal(self) -> Bool {
+  @left == word_graph.end and @right == word_graph.end and @difference is not :unfilled(_)
+}
 
 // The last word of a sentence that reaches a state, and the index of the state before that word.
 data Origin { previous: Size, word: Word }
@@ -38,7 +67,10 @@ fn Search.expand(edit self, index: Size) {
     lefts = left_edges.get(word) else continue
     origin = Origin { previous: index, word: copy word }
     for left in lefts {
-      for right in rights { @reach(State { left: left.to, right: right.to }, origin) }
+      for right in rights {
+        difference = state.difference.after(left.fill, right.fill) else continue
+        @reach(State { left: left.to, right: right.to, difference }, origin)
+      }
     }
   }
 }
@@ -53,10 +85,16 @@ fn Search.sentence_to(self, index: Size) -> List<Word> {
   sentence.reversed()
 }
 
-// Returns a sentence with the fewest words of those that the patterns at these two starts share.
-pub fn shortest(graph: WordGraph, left: NodeId, right: NodeId) -> List<Word>? {
+// Where two patterns start, and each way in which their meanings might come to differ.
+pub data Question { left: NodeId, right: NodeId, differences: List<Difference> }
+
+// Returns a sentence with the fewest words, of those that the patterns give different meanings.
+pub fn shortest(graph: WordGraph, question: Question) -> List<Word>? {
   var search = Search { graph }, index: Size = 0
-  search.reach(State { left, right }, none)
+  for difference in question.differences {
+    search.reach(State { left: question.left, right: question.right, difference }, none)
+  }
+
   while index < search.states.size {
     if search.states.key_at(index).is_goal() { return search.sentence_to(index) }
     search.expand(index)

@@ -8,7 +8,8 @@ const blanks = """
 fn shared(left: Str, right: Str) -> Text? {
   var graph = WordGraph()
   starts = phrases.parse("a: {left}\nb: {right}\n{blanks}").map(phrase => graph.add(phrase.pattern))
-  shortest(graph, starts[0], starts[1]).map(sentence => sentence.join(" "))
+  question = Question { left: starts[0], right: starts[1], differences: [:differ] }
+  shortest(graph, question).map(sentence => sentence.join(" "))
 }
 
 test "the shortest shared sentence is found" {

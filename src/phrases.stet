@@ -4,7 +4,13 @@ import ./pattern { Blank, Name, Pattern }
 import ./problem { BadLine, Problem }
 import ./syntax { Line, Symbol, Token }
 
-pub data Phrase { line: Int, action: Text, priority: Int, pattern: Pattern }
+pub data Phrase {
+  line: Int,
+  action: Text,
+  priority: Int,
+  pattern: Pattern,
+  blank_labels: List<Text>,
+}
 
 // What each symbol stands for, with the symbols that it uses written out.
 type Definitions = Map<Symbol, Pattern>
@@ -61,7 +67,6 @@ fn parse_pattern(tokens: [Token], definitions: Definitions) -> Pattern {
   var parser = Parser { definitions, tokens }
   whole = parser.alternatives()
   if tokens.get(parser.at) is some(:mark(mark)) { fail Problem.unexpected(mark) }
-  _ = blank_labels(whole)
   whole
 }
 
@@ -97,7 +102,11 @@ fn parse_names(entry: [Token], definitions: Definitions) -> List<Name> {
 
 fn parse_definition(symbol: Symbol, tokens: [Token], definitions: Definitions) -> Pattern {
   match symbol {
-    :part(_) => parse_pattern(tokens, definitions)
+    :part(_) => {
+      whole = parse_pattern(tokens, definitions)
+      _ = blank_labels(whole)  // A mistake is reported here, and not where the part is used.
+      whole
+    }
     :blank(label) => {
       entries = tokens.split_where(token => token == :mark('|'))
       names = entries.flat_map(entry => parse_names(entry, definitions))
@@ -106,10 +115,13 @@ fn parse_definition(symbol: Symbol, tokens: [Token], definitions: Definitions) -
   }
 }
 
-fn parse_phrase_pattern(tokens: [Token], definitions: Definitions) -> Pattern {
-  whole = parse_pattern(tokens, definitions)
+// Returns none if the line is a definition.
+fn parse_phrase(line: Line, definitions: Definitions) -> Phrase? {
+  :phrase(action, priority) = line.heading else return none
+  whole = parse_pattern(line.tokens, definitions)
   if not whole.ways_to_match([]).is_empty() { fail Problem.all_optional }
-  whole
+  labels = blank_labels(whole).into_list()
+  Phrase { line: line.number, action, priority, pattern: whole, blank_labels: labels }
 }
 
 fn defining_lines(lines: [Line]) -> Map<Symbol, Line> {
@@ -161,15 +173,7 @@ fn parse_definitions(all_lines: [Line]) -> Definitions {
 pub fn parse(file: Str) -> List<Phrase> {
   lines = syntax.parse_lines(file)
   definitions = parse_definitions(lines)
-  var phrases = List<Phrase>()
-  for line in lines {
-    :phrase(action, priority) = line.heading else continue
-    whole = parse_phrase_pattern(line.tokens, definitions) catch problem {
-      fail BadLine { line: line.number, problem }
-    }
-
-    phrases.push(Phrase { line: line.number, action, priority, pattern: whole })
-  }
-
-  phrases
+  lines.filter_map(line => parse_phrase(line, definitions) catch problem {
+    fail BadLine { line: line.number, problem }
+  })
 }

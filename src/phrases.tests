@@ -131,4 +131,8 @@ test "a sentence fills each blank at most once" {
   expect accepts(definitions + `on: {room} on | on <there>`, "on in hall")
   expect complaint(definitions + `on: {room} on [<there>]`)
     == "3: \{room} could be filled twice: define `\{other} = \{room}` for one"
+  expect parse(definitions + `<both> = <there> <there>`) fails BadLine {
+    line: 3,
+    problem: :filled_twice("room"),
+  }
 }

@@ -1,17 +1,25 @@
 // Compiles patterns into a graph without cycles. A pattern's sentences are spelled by the paths
 // from its start to the end, which all the patterns share.
-import ./pattern { Blank, Pattern }
+import ./pattern { Blank, Name, Pattern }
 import ./words { Word }
 
 pub type NodeId = Size
 pub const end: NodeId = 0
 
-pub data Edge { to: NodeId }
+// A blank's label and one of its names. Each is a number, which is the same in all the patterns.
+pub data Fill { label: Int, name: Int }
+
+// The edge for the last word of a name fills its blank.
+pub data Edge { to: NodeId, fill: Fill? = none }
 
 // A skip leads to another node without a word, past something optional.
 pub data Node { edges: Map<Word, List<Edge>> = Map(), skips: List<NodeId> = [] }
 
-pub type WordGraph { pub readonly nodes: List<Node> }
+pub type WordGraph {
+  pub readonly nodes: List<Node>,
+  labels: Map<Text, Int> = Map(),
+  names: Map<Name, Int> = Map(),
+}
 
 pub fn WordGraph.new() -> WordGraph { WordGraph { nodes: [Node {}] } }
 
@@ -24,8 +32,15 @@ fn WordGraph.add_edge(edit self, from: NodeId, word: Word, edge: Edge) {
   @nodes[from].edges.get_or_insert(word, []).push(edge)
 }
 
+pub fn WordGraph.label_number(edit self, label: Text) -> Int {
+  @labels.get_or_insert(label, @labels.size)
+}
+
+fn WordGraph.name_number(edit self, name: Name) -> Int { @names.get_or_insert(name, @names.size) }
+
 // Names that begin alike share nodes, so comparing two blanks doesn't try each pair of names.
 fn WordGraph.connect_names(edit self, blank: Blank, from: NodeId, to: NodeId) {
+  label = @label_number(blank.label)
   var node_after = Map<(NodeId, Word), NodeId>()
   for name in blank.names {
     var at = from
@@ -37,7 +52,8 @@ fn WordGraph.connect_names(edit self, blank: Blank, from: NodeId, to: NodeId) {
       })
     }
 
-    @add_edge(at, name[name.size - 1], Edge { to })
+    fill = Fill { label, name: @name_number(name) }
+    @add_edge(at, name[name.size - 1], Edge { to, fill })
   }
 }
 
