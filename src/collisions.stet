@@ -60,11 +60,37 @@ fn question_for(book: [Phrase], compiled: Compiled, pair: Pair) -> Question {
   Question { left: compiled.starts[pair.first], right: compiled.starts[pair.second], differences }
 }
 
+fn start_of(book: [Phrase], compiled: Compiled, reading: Reading) -> NodeId {
+  index =
+    book.find_where(phrase => phrase.line == reading.line) else panic("a reading has a phrase")
+  compiled.starts[index]
+}
+
+// Gives a shortest sentence that no priority settles, or failing that a shortest of all.
 fn collide(book: [Phrase], compiled: Compiled, pair: Pair) -> Collision? {
   claim if result is some(collision) { is_real(book, collision) }
 
-  sentence = try overlap.shortest(compiled.graph, question_for(book, compiled, pair))
-  confirm(book, pair, sentence)
+  var question = question_for(book, compiled, pair)
+  shortest = confirm(book, pair, try overlap.shortest(compiled.graph, question))
+  if book[pair.first].priority != book[pair.second].priority { return shortest }
+
+  // A third phrase may outrank these two on some of their sentences and not on others. Each one
+  // that's avoided can multiply the search's states, so only those that get in the way are.
+  var latest = copy shortest
+  while latest.settled_by is some(winner) {
+    invariant is_real(book, latest)
+
+    start = start_of(book, compiled, winner)
+    if question.avoided.has(start) {
+      panic("the word graphs gave a sentence that they had to avoid")
+    }
+
+    question.avoided.push(start)
+    sentence = overlap.shortest(compiled.graph, question) else return shortest
+    latest = confirm(book, pair, sentence)
+  }
+
+  latest
 }
 
 // Returns one collision for each pair of phrases that has any, in the book's order.

@@ -35,3 +35,20 @@ test "two phrases of one action collide only where they fill a blank differently
   expect outline([`a: go 2`, `a: go {x}`, blanks]) == ["1 and 2: go 2"]
   expect outline([`a: {x} 2`, `a: 2 {x}`, blanks]).is_empty()
 }
+
+test "a third phrase settles a collision only if it takes all of its sentences" {
+  pair = "a: go [on [now]]\nb: go [on] [now]"
+  expect outline([pair, "c priority 1: go"])[0] == "1 and 2: go on"
+  expect outline([pair, "c priority 1: go", "c priority 2: [please] go on"])[0]
+    == "1 and 2: go on now"
+  expect outline([pair, "c priority 1: go", "c priority 2: go on [now]"])[0]
+    == "1 and 2: go, won by 3"
+}
+
+test "the highest and lowest priorities work like any others" {
+  highest = "priority 9223372036854775807: go"
+  lowest = "priority -9223372036854775808: go"
+  expect outline(["a {highest}", "b {highest}"]) == ["1 and 2: go"]
+  expect outline(["a {lowest}", "b {lowest}"]) == ["1 and 2: go"]
+  expect outline(["a {lowest}", "b {highest}"]) == ["1 and 2: go, won by 2"]
+}

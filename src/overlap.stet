@@ -29,11 +29,14 @@ fn Difference.after(self, left: Fill?, right: Fill?) -> Difference? {
   }
 }
 
-// Where the two walks stand after the same words.
-data State { left: NodeId, right: NodeId, difference: Difference }
+// Where the two walks stand after the same words, and everywhere that the avoided patterns could.
+data State { left: NodeId, right: NodeId, difference: Difference, avoided: List<NodeId> }
 
 fn State.is_goal(self) -> Bool {
-  @left == word_graph.end and @right == word_graph.end and @difference is not :unfilled(_)
+  @left == word_graph.end
+    and @right == word_graph.end
+    and @difference is not :unfilled(_)
+    and not @avoided.has(word_graph.end)
 }
 
 // The last word of a sentence that reaches a state, and the index of the state before that word.
@@ -66,10 +69,11 @@ fn Search.expand(edit self, index: Size) {
     rights = right_edges.get(word) else continue
     lefts = left_edges.get(word) else continue
     origin = Origin { previous: index, word: copy word }
+    avoided = graph.after_word(state.avoided, word)
     for left in lefts {
       for right in rights {
         difference = state.difference.after(left.fill, right.fill) else continue
-        @reach(State { left: left.to, right: right.to, difference }, origin)
+        @reach(State { left: left.to, right: right.to, difference, avoided: copy avoided }, origin)
       }
     }
   }
@@ -85,14 +89,19 @@ fn Search.sentence_to(self, index: Size) -> List<Word> {
   sentence.reversed()
 }
 
-// Where two patterns start, and each way in which their meanings might come to differ.
-pub data Question { left: NodeId, right: NodeId, differences: List<Difference> }
+pub data Question {
+  left: NodeId,  // where the two patterns start
+  right: NodeId,
+  differences: List<Difference>,  // each way in which their meanings might come to differ
+  avoided: List<NodeId> = [],     // the starts of other patterns, which mustn't match the sentence
+}
 
 // Returns a sentence with the fewest words, of those that the patterns give different meanings.
 pub fn shortest(graph: WordGraph, question: Question) -> List<Word>? {
   var search = Search { graph }, index: Size = 0
   for difference in question.differences {
-    search.reach(State { left: question.left, right: question.right, difference }, none)
+    avoided = graph.with_skips(question.avoided)
+    search.reach(State { left: question.left, right: question.right, difference, avoided }, none)
   }
 
   while index < search.states.size {

@@ -82,3 +82,25 @@ pub fn WordGraph.add(edit self, pattern: Pattern) -> NodeId {
   @connect(pattern, start, end)
   start
 }
+
+// Adds all the nodes that skips lead to. The result is sorted, so that equal sets are equal lists.
+pub fn WordGraph.with_skips(self, nodes: [NodeId]) -> List<NodeId> {
+  var reached = Set.of(nodes), index = 0
+  while index < reached.size {
+    reached.extend(@nodes[reached.key_at(index)].skips)
+    index += 1
+  }
+
+  reached.into_list().sorted()
+}
+
+// Returns every node that this word can lead to from any of these.
+pub fn WordGraph.after_word(self, nodes: [NodeId], word: Word) -> List<NodeId> {
+  var reached = List<NodeId>()
+  for node in nodes {
+    edges = @nodes[node].edges.get(word) else continue
+    for edge in edges { reached.push(edge.to) }
+  }
+
+  @with_skips(reached)
+}
