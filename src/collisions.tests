@@ -1,3 +1,4 @@
+import ./model
 import ./phrases
 
 fn outline(lines: [Str]) -> List<Text> {
@@ -51,4 +52,38 @@ test "the highest and lowest priorities work like any others" {
   expect outline(["a {highest}", "b {highest}"]) == ["1 and 2: go"]
   expect outline(["a {lowest}", "b {lowest}"]) == ["1 and 2: go"]
   expect outline(["a {lowest}", "b {highest}"]) == ["1 and 2: go, won by 2"]
+}
+
+fn expect_collisions_as_in(book: model.Book) {
+  var found = find(phrases.parse(book.file))
+  for index, a in book.phrases {
+    for b in book.phrases[index..] {
+      all = model.colliding_sentences(a, b)
+      if all.is_empty() { continue }
+
+      unsettled = all.filter(sentence => book.top_priority(sentence) == min(a.priority, b.priority))
+      candidates = if unsettled.is_empty() { all } else { unsettled }
+      expect not found.is_empty()
+      collision = found.remove(0)
+      expect (collision.first.line, collision.second.line) == (a.line, b.line)
+      expect (collision.settled_by is none) == not unsettled.is_empty()
+      expect candidates.has(collision.sentence)
+      expect candidates.all(sentence => sentence.size >= collision.sentence.size)
+    }
+  }
+
+  expect found.is_empty()
+}
+
+test "every collision in the model is found, with a shortest sentence" (seed: u32) {
+  for offset in 0..10 {
+    expect_collisions_as_in(model.random_book(Int(seed) * 10 + offset))
+  }
+}
+
+test "the check finds an ambiguity just when some request has one" (seed: u32) {
+  book = model.random_book(seed)
+  requests = book.phrases.flat_map(phrase => phrase.sayings.map(saying => saying.words))
+  expect find(phrases.parse(book.file)).any(collision => collision.settled_by is none)
+    == requests.any(request => book.meanings(request).size > 1)
 }

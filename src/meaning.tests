@@ -1,3 +1,5 @@
+import random
+import ./model
 import ./phrases
 import ./words
 
@@ -42,4 +44,25 @@ test "one action is ambiguous if its blanks can be filled in two ways" {
     == "ambiguous [1, 1] over []"
   expect outline([`dim: dim {room}`, "dim: dim reading", room], "dim reading")
     == "ambiguous [1, 2] over []"
+}
+
+// Writes a meaning as the model does.
+fn spelled(reading: Reading) -> Text {
+  blanks = reading.fillings.map(filling => "{filling.label}={filling.name.join(" ")}")
+  "{reading.action} {blanks.sorted().join(",")}"
+}
+
+test "a request means what the model says" (seed: u32) {
+  book = model.random_book(seed)
+  parsed = phrases.parse(book.file)
+  var rng = random.new(seed)
+  taught = book.phrases.flat_map(phrase => phrase.sayings.map(saying => saying.words))
+  for request in taught + List.filled_by(20, _ => model.random_words(edit rng, 5)) {
+    expected = book.meanings(request)
+    match interpret(parsed, request) {
+      :unknown => expect expected.is_empty()
+      :understood(chosen, _) => expect expected.keys() == [spelled(chosen)]
+      :ambiguous(tied, _) => expect expected.size > 1 and Set.of(tied.map(spelled)) == expected
+    }
+  }
 }

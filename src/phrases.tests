@@ -136,3 +136,13 @@ test "a sentence fills each blank at most once" {
     problem: :filled_twice("room"),
   }
 }
+
+const example: Str = embed "../examples/home.phrases"
+
+test "a damaged file is either read or refused at one of its lines" (position: u16, text: Text) {
+  at = Int(position) % example.size
+  file = example[..at] + text + example[at + 1..]
+  _ = parse(file) catch bad {
+    expect 1 <= bad.line <= file.lines().size and not bad.problem.message().is_empty()
+  }
+}
