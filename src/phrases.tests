@@ -26,9 +26,10 @@ test "optional words and alternatives nest" {
 }
 
 test "a bad heading is refused" {
-  expect parse(each("lights on", ": on", "lights on: on", "on rank 2: on")) fails BadLine {
+  expect parse(each("lights on", ": on")) fails BadLine { line: 1, problem: :bad_heading }
+  expect parse(each("lights on: on", "on rank 2: on")) fails BadLine {
     line: 1,
-    problem: :bad_heading,
+    problem: :spaced_action,
   }
 
   expect complaint("\non!: on") == "2: \"on!\" isn't a label: use letters, digits, _ and -"
@@ -109,6 +110,7 @@ test "a blank's list has nothing else" {
   }
 
   expect parse("\{a} = {each("", "x |", "x || y")}") fails BadLine { line: 1, problem: :no_words }
+  expect parse(`{a} = kitchen, hall`) fails BadLine { line: 1, problem: :comma_between_names }
   expect complaint("\{a} = \{b}") == "1: \{b} isn't defined"
   expect complaint("<a> = x\non: \{a}") == "2: \{a} isn't defined"
 }

@@ -4,6 +4,7 @@ pub data BadLine { line: Int, problem: Problem }
 
 pub type Problem =
   | bad_heading
+  | spaced_action
   | bad_label(Text)
   | bad_priority
   | missing(Char)
@@ -15,6 +16,7 @@ pub type Problem =
   | defined_twice(Text, first_line: Int)
   | refers_to_itself(cycle: List<Text>)
   | bad_name
+  | comma_between_names
   | bad_range
   | misplaced_range
   | filled_twice(label: Text)
@@ -22,6 +24,7 @@ pub type Problem =
 pub fn Problem.message(self) -> Text {
   match self {
     :bad_heading => "expected `ACTION: PATTERN`, `<PART> = PATTERN` or `\{BLANK} = NAME | NAME`"
+    :spaced_action => "an action is one word, as in `lights_on:` or `lights_on priority 2:`"
     :bad_label(label) => "\"{label}\" isn't a label: use letters, digits, _ and -"
     :bad_priority => "a priority is a whole number that fits in 64 bits"
     :missing(mark) => "expected `{mark}`"
@@ -33,6 +36,7 @@ pub fn Problem.message(self) -> Text {
     :defined_twice(symbol, first_line) => "{symbol} is already defined on line {first_line}"
     :refers_to_itself(cycle) => "{cycle[0]} refers to itself: {cycle.join(" -> ")} -> {cycle[0]}"
     :bad_name => "between its bars, a blank lists plain words, a range or another blank"
+    :comma_between_names => "put `|` between a blank's names, not a comma"
     :bad_range => "a range is written like 0..100, low end first, with numbers from 0 to 9999"
     :misplaced_range => "a range can only be in a blank's list, as in `\{level} = 0..100`"
     :filled_twice(label) =>

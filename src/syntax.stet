@@ -58,7 +58,8 @@ fn parse_phrase_heading(text: Str) -> Heading {
       priority = number.to_int() else fail Problem.bad_priority
       :phrase(parse_label(action), priority)
     }
-    else => fail Problem.bad_heading
+    [] => fail Problem.bad_heading
+    else => fail Problem.spaced_action
   }
 }
 
@@ -115,6 +116,12 @@ fn parse_heading(edit input: scan.Scanner) -> Heading {
 fn parse_line(number: Int, text: Str) -> Line {
   var input = scan.new(text)
   heading = parse_heading(edit input)
+
+  // The comma would pass for punctuation, and "kitchen, hall" for one name of two words.
+  if heading is :definition(:blank(_)) and input.rest.contains(", ") {
+    fail Problem.comma_between_names
+  }
+
   Line { number, heading, tokens: parse_tokens(input.rest) }
 }
 
