@@ -1,0 +1,37 @@
+#!/bin/sh
+# Runs the built program on far more than a household would write.
+set -eu
+
+# The 300 phrases differ only in their last word, so each pair has to be walked to its end.
+awk 'BEGIN {
+  printf "{room} = hall"
+  for (i = 0; i < 100; i++) printf " | wing%d corner", i
+  print "\n{level} = 0..100"
+  for (i = 0; i < 300; i++)
+    print "scene" i ": [please] (turn | set) [the] {room} [light] to {level} [percent] for scene" i
+  print "odd_one: set the wing99 corner to 100 for scene299"
+}' > many
+
+code=0
+"$PROGRAM" check many > out || code=$?
+test "$code" = 1
+grep -qxF 'ambiguous: "set the wing99 corner to 100 for scene299"' out
+grep -qxF '301 phrases, 1 collision: 1 ambiguous, 0 settled' out
+
+awk 'BEGIN { for (i = 0; i < 1000; i++) print "set wing7 corner to 50 for scene" i % 300 }' \
+  | "$PROGRAM" match many > out
+test "$(grep -c '^understood' out)" = 1000
+
+# One request of 200,000 words.
+code=0
+awk 'BEGIN { printf "set"; for (i = 0; i < 200000; i++) printf " hall" }' \
+  | "$PROGRAM" match many > out || code=$?
+test "$code" = 3
+
+# Two phrases with 2^300 ways to choose their optional words.
+awk 'BEGIN {
+  for (i = 0; i < 300; i++) optional = optional "[very] "
+  print "dim: " optional "dark\nbrighten: " optional "bright"
+}' > optional
+"$PROGRAM" check optional > out
+grep -qxF '2 phrases, no collisions' out
