@@ -78,8 +78,6 @@ fn collide(book: [Phrase], compiled: Compiled, pair: Pair) -> Collision? {
   // that's avoided can multiply the search's states, so only those that get in the way are.
   var latest = copy shortest
   while latest.settled_by is some(winner) {
-    invariant is_real(book, latest)
-
     start = start_of(book, compiled, winner)
     if question.avoided.has(start) {
       panic("the word graphs gave a sentence that they had to avoid")

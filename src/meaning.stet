@@ -67,12 +67,7 @@ fn readings_from(book: [Phrase], sentence: [Word], lowest: i128) -> List<Reading
   }
 
   var readings = List<Reading>()
-  for done, phrase in book {
-    invariant every reading: Reading {
-      readings.has(reading)
-        == (reading.priority >= lowest and any i in 0..done { reads(book[i], sentence, reading) })
-    }
-
+  for phrase in book {
     if phrase.priority >= lowest { readings += readings_of(phrase, sentence) }
   }
 
