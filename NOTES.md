@@ -18,3 +18,26 @@
 4. A request that fits one of my phrases is recognized, and no other request is.
 5. A name of several words stays whole: a blank never takes a part of one.
 6. A pattern that refers to itself, directly or through others, is rejected.
+
+## Other rules
+- A shortest sentence is one with the fewest words. Which of several is shown isn't promised.
+- A pair of phrases is reported once, in the file's order. If any of its sentences is ambiguous, the
+  shortest of those is shown, even if a third phrase settles a shorter one.
+- "Settled" is about that pair. If the phrases that outrank it tie with each other, they're reported
+  as an ambiguous pair of their own.
+- A longer name, or a phrase with fewer blanks, never wins by itself. Only a priority does.
+- A priority is any whole number that fits in 64 bits, so a negative one makes a fallback.
+- Two phrases that give the same action and the same names agree, wherever the names stand. A blank
+  that one fills and the other doesn't is a difference.
+- Words are compared without regard to case, or to how an accent or an apostrophe was typed. Double
+  quotes and `. , ; : ! ? …` after a word are dropped, as are double quotes, `¿` and `¡` before it.
+  `%` is a word by itself. All else counts, so "-5", "05" and "five" aren't "5".
+- The names of actions, parts and blanks have letters, digits, `_` and `-`, and ignore case.
+- A line that begins with `#` is a comment. Further on, a comment's `#` has to stand alone, so
+  "lamp #2" can be a name.
+- A file is refused as a whole, with the line of one mistake, even if that's in an unused definition.
+  Mistakes include a phrase whose every word is optional, an empty alternative, brackets inside a word
+  (`light[s]`), a range outside a blank's list, and ", " inside that list.
+- On standard input, blank lines are skipped, a line that isn't UTF-8 ends the run, and the exit code
+  is otherwise the highest of the requests' codes.
+- Control characters are printed as U+FFFD.
