@@ -37,6 +37,13 @@ test "two phrases of one action collide only where they fill a blank differently
   expect outline([`a: {x} 2`, `a: 2 {x}`, blanks]).is_empty()
 }
 
+test "names that share a middle word aren't mixed up" {
+  dim = "\{room} = big guest room | small guest bath\ndim: dim \{room}"
+  name = each("big guest room", "small guest bath")
+  expect outline([dim, "nap: dim {name}"]) == ["2 and 3: dim {name}"]
+  expect outline([dim, "nap: dim {each("big guest bath", "small guest room")}"]).is_empty()
+}
+
 test "a third phrase settles a collision only if it takes all of its sentences" {
   pair = "a: go [on [now]]\nb: go [on] [now]"
   expect outline([pair, "c priority 1: go"])[0] == "1 and 2: go on"

@@ -8,11 +8,14 @@ pub data Saying { words: List<Text>, blanks: List<Text> }
 pub data Taught { line: Int, action: Text, priority: Int, sayings: List<Saying> }
 pub data Book { file: Text, phrases: List<Taught> }
 
-// A pattern as it's written, and all that it can say.
-data Written { text: Text, sayings: List<Saying> }
+// A pattern as it's written, all that it can say, and the labels of its blanks.
+data Written { text: Text, sayings: List<Saying>, labels: List<Text> = [] }
 
-// There are few words, so that phrases often overlap.
-fn random_word(edit rng: Rng) -> Text { ["a", "b", "c"][rng.below(3)] }
+// The model compares every two sentences, so a phrase with more than this is drawn again.
+const most_sayings = 150
+
+// There are few words, so that phrases often overlap. Two are numbers, so that ranges do too.
+fn random_word(edit rng: Rng) -> Text { ["a", "1", "2"][rng.below(3)] }
 
 pub fn random_words(edit rng: Rng, most: Int) -> List<Text> {
   List.filled_by(rng.between(1, most), _ => random_word(edit rng))
@@ -23,62 +26,101 @@ fn followed_by(first: Written, second: Written) -> Written {
     Saying { words: a.words + b.words, blanks: (a.blanks + b.blanks).sorted() }
   }))
 
-  Written { text: "{first.text} {second.text}", sayings }
+  Written { text: "{first.text} {second.text}", sayings, labels: first.labels + second.labels }
 }
 
-// Each blank that's used is removed from `unused`, and each part is added to `definitions`.
-type Author { rng: Rng, definitions: List<Text> = [], unused: List<Written> = [] }
-
-fn Author.blank(edit self, label: Str) -> Written {
-  names = List.filled_by(@rng.between(1, 3), _ => random_words(edit @rng, 2))
-  @definitions.push("\{{label}} = {names.map(name => name.join(" ")).join(" | ")}")
-  sayings = names.map(name => Saying { words: name, blanks: ["{label}={name.join(" ")}"] })
-  Written { text: "\{{label}}", sayings }
+// Any later pattern may use the blanks and the parts that have been defined.
+type Author {
+  rng: Rng,
+  definitions: List<Text> = [],
+  blanks: List<Written> = [],
+  parts: List<Written> = [],
 }
 
-fn Author.pattern(edit self, depth: Int) -> Written {
-  if depth == 0 {
-    if not @unused.is_empty() and @rng.chance(0.4) {
-      return @unused.remove(@rng.below(@unused.size))
+// Returns what stands between two bars in a blank's list, and the names that it gives.
+fn Author.entry(edit self) -> (Text, List<List<Text>>) {
+  match @rng.below(6) {
+    0 => {
+      low = @rng.between(0, 2)
+      high = @rng.between(low, 2)
+      var names = List<List<Text>>()
+      for number in low..=high { names.push(["{number}"]) }
+      ("{low}..{high}", names)
     }
-
-    word = random_word(edit @rng)
-    return Written { text: word, sayings: [Saying { words: [word], blanks: [] }] }
+    1 if not @blanks.is_empty() => {
+      other = @blanks[@rng.below(@blanks.size)]
+      (other.text, other.sayings.map(saying => saying.words))
+    }
+    else => {
+      name = random_words(edit @rng, [1, 2, 4][@rng.below(3)])
+      (name.join(" "), [name])
+    }
   }
+}
 
-  first = @pattern(@rng.below(depth))
+fn Author.define_blank(edit self, label: Str) {
+  entries = List.filled_by(@rng.between(1, 4), _ => @entry())
+  @definitions.push("\{{label}} = {entries.map(entry => entry.0).join(" | ")}")
+  sayings = Set.of(entries.flat_map(entry => entry.1))
+    .map(name => { Saying { words: name, blanks: ["{label}={name.join(" ")}"] } })
+
+  @blanks.push(Written { text: "\{{label}}", sayings, labels: [label] })
+}
+
+// `filled` has the labels that the sentence may have filled already, which can't be used again.
+fn Author.item(edit self, filled: [Text]) -> Written {
+  symbols = if @rng.chance(0.7) { @blanks } else { @parts }
+  usable = symbols.filter(symbol => not symbol.labels.any(label => filled.has(label)))
+  if not usable.is_empty() and @rng.chance(0.4) { return usable[@rng.below(usable.size)] }
+
+  word = random_word(edit @rng)
+  Written { text: word, sayings: [Saying { words: [word], blanks: [] }] }
+}
+
+fn Author.pattern(edit self, depth: Int, filled: [Text]) -> Written {
+  if depth == 0 { return @item(filled) }
+
+  first = @pattern(@rng.below(depth), filled)
   match @rng.below(6) {
     0 | 1 => Written {
       text: "[{first.text}]",
       sayings: first.sayings + [Saying { words: [], blanks: [] }],
+      labels: first.labels,
     }
     2 => {
-      second = @pattern(depth - 1)
-      Written { text: "({first.text} | {second.text})", sayings: first.sayings + second.sayings }
+      second = @pattern(depth - 1, filled)
+      Written {
+        text: "({first.text} | {second.text})",
+        sayings: first.sayings + second.sayings,
+        labels: first.labels + second.labels,
+      }
     }
-    3 => {
-      part = "<part{@definitions.size}>"
-      @definitions.push("{part} = {first.text}")
-      Written { text: part, sayings: first.sayings }
+    3 if first.sayings.size <= most_sayings => {
+      part = Written { ..first, text: "<part{@parts.size}>" }
+      @definitions.push("{part.text} = {first.text}")
+      @parts.push(part)
+      part
     }
-    else => followed_by(first, @pattern(depth - 1))
+    else => followed_by(first, @pattern(depth - 1, first.labels + filled))
   }
 }
 
 pub fn random_book(seed: Int) -> Book {
   var author = Author { rng: random.new(seed) }, lines = List<Text>(), phrases = List<Taught>()
-  blanks = ["x", "y"].map(label => author.blank(label))
+  for label in ["x", "y", "z"] { author.define_blank(label) }
   while phrases.size < 5 {
-    author.unused = copy blanks
-    written = followed_by(author.pattern(author.rng.below(4)), author.pattern(author.rng.below(4)))
+    first = author.pattern(author.rng.below(4), [])
+    written = followed_by(first, author.pattern(author.rng.below(4), first.labels))
+    if written.sayings.size > most_sayings { continue }
     if written.sayings.any(saying => saying.words.is_empty()) { continue }
 
     action = ["on", "off"][author.rng.below(2)]
-    priority = [0, 0, 0, 1, 1, -1][author.rng.below(6)]
+    priority = [0, 0, 0, 0, 1, 1, -1, 5][author.rng.below(8)]
     lines.push("{action} priority {priority}: {written.text}")
     phrases.push(Taught { line: lines.size, action, priority, sayings: written.sayings })
   }
 
+  author.rng.shuffle(edit author.definitions)
   Book { file: (lines + author.definitions).join("\n"), phrases }
 }
 

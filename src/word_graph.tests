@@ -1,0 +1,37 @@
+import ./model { Saying }
+import ./phrases
+
+// Writes a fill as the model does.
+fn WordGraph.spelled(self, fill: Fill) -> Text {
+  "{@labels.keys()[fill.label]}={@names.keys()[fill.name].join(" ")}"
+}
+
+// Lists what every path from this node to the end says.
+fn WordGraph.sayings(self, node: NodeId) -> List<Saying> {
+  var sayings = @nodes[node].skips.flat_map(next => @sayings(next))
+  if node == end { sayings.push(Saying { words: [], blanks: [] }) }
+  for word, edges in @nodes[node].edges {
+    for edge in edges {
+      for rest in @sayings(edge.to) {
+        var saying = copy rest
+        saying.words.insert(0, word)
+        if edge.fill is some(fill) { saying.blanks.push(@spelled(fill)) }
+        saying.blanks.sort()
+        sayings.push(saying)
+      }
+    }
+  }
+
+  sayings
+}
+
+test "a phrase's paths say just what the model's phrase does" (seed: u32) {
+  for offset in 0..10 {
+    book = model.random_book(Int(seed) * 10 + offset)
+    var graph = WordGraph()
+    starts = phrases.parse(book.file).map(phrase => graph.add(phrase.pattern))
+    for index, taught in book.phrases {
+      expect Set.of(graph.sayings(starts[index])) == Set.of(taught.sayings)
+    }
+  }
+}
