@@ -41,6 +41,19 @@ test "a request with two meanings is ambiguous, unless a priority settles it" wi
   })
 }
 
+test "an ambiguous answer lists the outranked readings too" with scenarios {
+  with_tool(() => {
+    write_file("tie", "low priority -4: go\nleft priority 2: go\nmiddle: go\nright priority 2: go")
+    expect run_command("match tie go") == printed(1, [
+      `ambiguous: "go"`,
+      `  left (line 2, priority 2): go`,
+      `  right (line 4, priority 2): go`,
+      `  outranked: low (line 1, priority -4): go`,
+      `  outranked: middle (line 3): go`,
+    ])
+  })
+}
+
 test "with no words, each line of the input is a request" with scenarios {
   with_tool(() => {
     expect run_command("match home", input: "sing\u{1b}[2j\n\nset hall to half\n") == printed(3, [

@@ -86,6 +86,14 @@ pub fn best_above(book: [Phrase], sentence: [Word], priority: Int) -> Reading? {
   readings_from(book, sentence, i128(priority) + 1).max_by(reading => reading.priority)
 }
 
+// Does this list have just those readings that another one outranks?
+pub spec fn are_outranked(book: [Phrase], sentence: [Word], readings: [Reading]) -> Bool {
+  every reading: Reading {
+    readings.has(reading)
+      == (is_reading(book, sentence, reading) and not is_best(book, sentence, reading))
+  }
+}
+
 pub fn interpret(book: [Phrase], request: [Word]) -> Verdict {
   // A request is recognized just when some phrase matches it.
   claim (result is :unknown) == not any reading: Reading { is_reading(book, request, reading) }
@@ -104,6 +112,11 @@ pub fn interpret(book: [Phrase], request: [Word]) -> Verdict {
     any a in tied {
       any b in tied { not mean_the_same(a, b) }
     } and every reading: Reading { tied.has(reading) == is_best(book, request, reading) }
+  }
+
+  // Every reading that loses to a priority is given, however far below the best it is.
+  claim if result is :understood(_, outranked) | :ambiguous(_, outranked) {
+    are_outranked(book, request, outranked)
   }
 
   readings = readings_from(book, request, Int.min_value())

@@ -33,6 +33,13 @@ test "a tie at the top isn't settled" {
     == "ambiguous [1, 3] over [2]"
 }
 
+test "a reading is outranked however far below the best it is" {
+  lowest = "b priority -9223372036854775808: go"
+  expect outline(["a priority 9223372036854775807: go", lowest, "c: go"], "go") == "1 over [2, 3]"
+  expect outline(["a priority 3: go", lowest, "c priority 3: go", "d: go"], "go")
+    == "ambiguous [1, 3] over [2, 4]"
+}
+
 test "two phrases with the same meaning aren't ambiguous" {
   expect outline(["a: go [on]", "a: go"], "go") == "1 over []"
   expect outline([`a: {x} {y}`, `a: {y} {x}`, `{x} = 1..2`, `{y} = {x}`], "1 1") == "1 over []"
@@ -59,7 +66,12 @@ test "a request means what the model says" (seed: u32) {
   taught = book.phrases.flat_map(phrase => phrase.sayings.map(saying => saying.words))
   for request in taught + List.filled_by(20, _ => model.random_words(edit rng, 5)) {
     expected = book.meanings(request)
-    match interpret(parsed, request) {
+    verdict = interpret(parsed, request)
+    if verdict is :understood(_, outranked) | :ambiguous(_, outranked) {
+      expect Set.of(outranked.map(spelled)) == book.outranked_meanings(request)
+    }
+
+    match verdict {
       :unknown => expect expected.is_empty()
       :understood(chosen, _) => expect expected.keys() == [spelled(chosen)]
       :ambiguous(tied, _) => expect expected.size > 1 and Set.of(tied.map(spelled)) == expected

@@ -143,6 +143,12 @@ pub fn Book.meanings(self, sentence: [Text]) -> Set<Text> {
   Set.of(best.flat_map(phrase => phrase.meanings(sentence).keys()))
 }
 
+pub fn Book.outranked_meanings(self, sentence: [Text]) -> Set<Text> {
+  top = @top_priority(sentence)
+  others = @phrases.filter(phrase => phrase.priority != top)
+  Set.of(others.flat_map(phrase => phrase.meanings(sentence).keys()))
+}
+
 // Every sentence to which the two phrases give different meanings.
 pub fn colliding_sentences(a: Taught, b: Taught) -> List<List<Text>> {
   a.sayings

@@ -29,6 +29,16 @@ fn answer(label: Str, request: [Word], best: [Reading], outranked: [Reading]) ->
 }
 
 pub fn of_request(request: [Word], verdict: Verdict) -> List<Text> {
+  // No reading is left out of the answer.
+  claim if verdict is :understood(chosen, _) { result.has("  {explain(request, chosen)}") }
+  claim if verdict is :ambiguous(tied, _) {
+    every reading in tied { result.has("  {explain(request, reading)}") }
+  }
+
+  claim if verdict is :understood(_, outranked) | :ambiguous(_, outranked) {
+    every reading in outranked { result.has("  outranked: {explain(request, reading)}") }
+  }
+
   match verdict {
     :unknown => answer("unknown", request, [], [])
     :understood(chosen, outranked) => answer("understood", request, [chosen], outranked)
