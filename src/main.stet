@@ -59,6 +59,12 @@ fn match_request(book: [Phrase], text: Str) -> u8 {
 }
 
 fn match_typed_requests(book: [Phrase]) -> u8 {
+  // The exit code is the highest of the requests' codes.
+  claim if succeeds {
+    every match_request(_, _) returned code { code <= result }
+      and (result == 0 or any match_request(_, _) returned code { code == result })
+  }
+
   var exit_code = Status.clear.exit_code
   io.each_stdin_line(system.no_limit, line => {
     text = line.utf8() else fail BadInput { message: "a request isn't UTF-8" }

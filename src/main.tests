@@ -66,6 +66,27 @@ test "with no words, each line of the input is a request" with scenarios {
   })
 }
 
+test "after several requests, the exit code is the highest, in any order" with scenarios {
+  requests: List<(Text, u8)> = [
+    ("set hall to half", 0),
+    ("turn the reading light down", 1),
+    ("sing", 3),
+  ]
+  typed = [requests[each(0..3)], requests[each(0..3)], requests[each(0..3)]]
+  with_tool(() => {
+    input = typed.map(request => request.0).join("\n")
+    expect run_command("match home", input: input).exit_code
+      == typed.map(request => request.1).max()
+  })
+}
+
+test "a line that isn't UTF-8 ends the run, whatever came before it" with scenarios {
+  with_tool(() => {
+    expect run_command("match home", input: concat(["sing\n", [0xff], "\ndance\n"]))
+      == CommandResult { ..refused("a request isn't UTF-8"), stdout: "unknown: \"sing\"\n" }
+  })
+}
+
 test "a file that's missing or wrong is refused" with scenarios {
   with_tool(() => {
     expect run_command("match absent hello") == refused("absent: no such file or folder")
@@ -89,6 +110,30 @@ test "check prints each collision, and fails if one is ambiguous" with scenarios
       `  dim_lamp (line 13): turn the {lamp = reading light} down`,
       "",
       `6 phrases, 2 collisions: 1 ambiguous, 1 settled`,
+    ])
+  })
+}
+
+test "a settled collision names the phrase that wins, even if that's a third one" with scenarios {
+  with_tool(() => {
+    write_file("three", "low: go\ntop priority 2: go\nmiddle priority 1: go")
+    expect run_command("check three") == printed(0, [
+      `settled: "go"`,
+      `  low (line 1): go`,
+      `  top (line 2, priority 2): go`,
+      `  top (line 2) has a higher priority`,
+      "",
+      `settled: "go"`,
+      `  low (line 1): go`,
+      `  middle (line 3, priority 1): go`,
+      `  top (line 2) has a higher priority`,
+      "",
+      `settled: "go"`,
+      `  top (line 2, priority 2): go`,
+      `  middle (line 3, priority 1): go`,
+      `  top (line 2) has a higher priority`,
+      "",
+      `3 phrases, 3 collisions: 0 ambiguous, 3 settled`,
     ])
   })
 }

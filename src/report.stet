@@ -47,6 +47,12 @@ pub fn of_request(request: [Word], verdict: Verdict) -> List<Text> {
 }
 
 pub fn of_collision(collision: Collision) -> List<Text> {
+  claim result.has("  {explain(collision.sentence, collision.first)}")
+  claim result.has("  {explain(collision.sentence, collision.second)}")
+  claim if collision.settled_by is some(winner) {
+    result.last() == "  {winner.action} (line {winner.line}) has a higher priority"
+  }
+
   both = [collision.first, collision.second]
   winner = collision.settled_by else return answer("ambiguous", collision.sentence, both, [])
   answer("settled", collision.sentence, both, [])
