@@ -178,3 +178,49 @@ pub proof fn names_stay_whole(pattern: Pattern, sentence: [Word], fillings: List
     adds_only_whole_names(pattern, sentence, filling)
   }
 }
+
+// Does the pattern have a blank with this label?
+pub spec fn has_blank(pattern: Pattern, label: Text) -> Bool {
+  match pattern {
+    :word(_) => false
+    :blank(blank) => blank.label == label
+    :sequence(parts) => any part in parts { has_blank(part, label) }
+    :choice(options) => any option in options { has_blank(option, label) }
+  }
+}
+
+pub spec fn share_a_blank(a: Pattern, b: Pattern) -> Bool {
+  any label: Text { has_blank(a, label) and has_blank(b, label) }
+}
+
+// Does a blank come back later in some sequence? It's free to stand in several alternatives.
+pub spec fn repeats_a_blank(pattern: Pattern) -> Bool {
+  match pattern {
+    :word(_) | :blank(_) => false
+    :sequence(parts) => any part in parts { repeats_a_blank(part) } or any j in 0..parts.size {
+      any i in 0..j { share_a_blank(parts[i], parts[j]) }
+    }
+    :choice(options) => any option in options { repeats_a_blank(option) }
+  }
+}
+
+pub spec fn has_distinct_labels(fillings: [Filling]) -> Bool {
+  every j in 0..fillings.size {
+    every i in 0..j { fillings[i].label != fillings[j].label }
+  }
+}
+
+pub proof fn blanks_are_filled_once(pattern: Pattern, sentence: [Word], fillings: List<Filling>) {
+  require matches(pattern, sentence, fillings), not repeats_a_blank(pattern)
+  claim has_distinct_labels(fillings)
+  claim every filling in fillings { has_blank(pattern, filling.label) }
+
+  prove every to: Progress {
+    if leads(pattern, sentence, Progress { used: 0, fillings: [] }, to) {
+      has_distinct_labels(to.fillings)
+        and every filling in to.fillings { has_blank(pattern, filling.label) }
+    }
+  } by {
+    adds_each_label_once(pattern, sentence, Progress { used: 0, fillings: [] }, to)
+  }
+}

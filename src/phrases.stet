@@ -1,16 +1,24 @@
 // Reads a phrase file into the phrases that it teaches.
 import graph
-import ./pattern { Blank, Name, Pattern }
+import ./pattern {
+  Blank, Filling, Name, Pattern, has_blank, matches, repeats_a_blank, share_a_blank,
+}
 import ./problem { BadLine, Problem }
 import ./syntax { Line, Symbol, Token }
 
-pub data Phrase {
-  line: Int,
-  action: Text,
-  priority: Int,
-  pattern: Pattern,
-  blank_labels: List<Text>,
+pub type Phrase {
+  pub readonly line: Int,
+  pub readonly action: Text,
+  pub readonly priority: Int,
+  pub readonly pattern: Pattern,
+  pub readonly blank_labels: List<Text>,
 }
+  // The search for collisions watches just these labels, and takes each to be filled at most once.
+  claim every label: Text { @blank_labels.has(label) == has_blank(@pattern, label) }
+  claim not repeats_a_blank(@pattern)
+
+  // Silence triggers no action.
+  claim not any fillings: List<Filling> { matches(@pattern, [], fillings) }
 
 // What each symbol stands for, with the symbols that it uses written out.
 type Definitions = Map<Symbol, Pattern>
@@ -72,15 +80,31 @@ fn parse_pattern(tokens: [Token], definitions: Definitions) -> Pattern {
 
 // Fails if one sentence could fill a blank twice, since an action gets one name for each blank.
 fn blank_labels(whole: Pattern) -> Set<Text> {
+  claim fails == repeats_a_blank(whole)
+  claim if succeeds {
+    every label: Text { result.has(label) == has_blank(whole, label) }
+  }
+
   var labels = Set<Text>()
   match whole {
     :word(_) => {}
     :blank(blank) => labels.add(blank.label)
     :choice(options) => for option in options { labels.add_all(blank_labels(option)) }
-    :sequence(parts) => for part in parts {
-      for label in blank_labels(part) {
-        if not labels.add(label) { fail Problem.filled_twice(label) }
+    :sequence(parts) => for done, part in parts {
+      invariant every label: Text {
+        labels.has(label) == any i in 0..done { has_blank(parts[i], label) }
       }
+
+      invariant every j in 0..done {
+        not repeats_a_blank(parts[j]) and every i in 0..j { not share_a_blank(parts[i], parts[j]) }
+      }
+
+      added = blank_labels(part)
+      for label in added {
+        if labels.has(label) { fail Problem.filled_twice(label) }
+      }
+
+      labels.add_all(added)
     }
   }
 
