@@ -6,6 +6,8 @@ import ./pattern {
 import ./problem { BadLine, Problem }
 import ./syntax { Line, Symbol, Token }
 
+part proofs/phrases
+
 pub type Phrase {
   pub readonly line: Int,
   pub readonly action: Text,
@@ -148,7 +150,27 @@ fn parse_phrase(line: Line, definitions: Definitions) -> Phrase? {
   Phrase { line: line.number, action, priority, pattern: whole, blank_labels: labels }
 }
 
+// Is `used` written in a line that defines `user`?
+pub spec fn refers_to(lines: [Line], user: Symbol, used: Symbol) -> Bool {
+  any line in lines {
+    line.heading == :definition(user) and line.tokens.has(:symbol(used))
+  }
+}
+
+// Does each of these symbols refer to the next, and the last to the first?
+pub spec fn is_loop(lines: [Line], chain: [Symbol]) -> Bool {
+  chain.size > 0
+    and refers_to(lines, chain[chain.size - 1], chain[0])
+    and every i in 1..chain.size { refers_to(lines, chain[i - 1], chain[i]) }
+}
+
+pub spec fn has_a_loop(lines: [Line]) -> Bool {
+  any chain: List<Symbol> { is_loop(lines, chain) }
+}
+
 fn defining_lines(lines: [Line]) -> Map<Symbol, Line> {
+  claim if succeeds { has_each_definition(result, lines) }
+
   var found = Map<Symbol, Line>()
   for line in lines {
     :definition(symbol) = line.heading else continue
@@ -162,28 +184,66 @@ fn defining_lines(lines: [Line]) -> Map<Symbol, Line> {
   found
 }
 
-// Puts each symbol after those that it uses, which can be done unless one refers to itself.
-fn in_order_of_use(lines: Map<Symbol, Line>) -> List<Symbol> {
-  var uses = List<(Symbol, Symbol)>()
-  for symbol, line in lines {
-    for token in line.tokens {
-      if token is :symbol(used) and lines.has(used) { uses.push((copy symbol, copy used)) }
+// Returns the positions of each symbol and of one that it uses.
+fn uses_by_position(lines: Map<Symbol, Line>) -> List<(Int, Int)> {
+  claim every user in 0..lines.size {
+    every token in lines.value_at(user).tokens {
+      if token is :symbol(symbol) and lines.position(symbol) is some(used) {
+        result.has((user, used))
+      }
     }
   }
 
-  match graph.dependency_order(lines.keys(), uses) {
-    :sorted(symbols) => symbols
-    :cycle(symbols) => {
-      problem = Problem.refers_to_itself(symbols.map(symbol => symbol.spelling()))
-      fail BadLine { line: lines[symbols[0]].number, problem }
+  var uses = List<(Int, Int)>()
+  for user in 0..lines.size {
+    for token in lines.value_at(user).tokens {
+      if token is :symbol(symbol) and lines.position(symbol) is some(used) {
+        uses.push((user, used))
+      }
     }
   }
+
+  uses
+}
+
+// Puts each symbol after those that it uses, which can be done unless one refers to itself.
+fn in_order_of_use(lines: Map<Symbol, Line>) -> List<Symbol> {
+  claim if succeeds { is_order_of_use(lines, result) }
+
+  uses = graph.Graph.from_edges(lines.size, uses_by_position(lines))
+    else panic("each use joins two of the symbols")
+  order = uses.reverse_toposort() catch cycle {
+    problem = Problem.refers_to_itself(cycle.nodes.map(node => lines.key_at(node).spelling()))
+    fail BadLine { line: lines.value_at(cycle.nodes[0]).number, problem }
+  }
+
+  symbols = order.map(node => copy lines.key_at(node))
+  prove every i, symbol in symbols {
+    every used, _ in lines {
+      if lines.get(symbol) is some(line) and line.tokens.has(:symbol(used)) {
+        any j in 0..i { symbols[j] == used }
+      }
+    }
+  } by {
+    if lines.position(used) is some(position) {
+      prove lines.value_at(order[i]).tokens.has(:symbol(used))
+      prove uses.has_edge(order[i], u32.wrap(position))
+      prove any j in 0..i { order[j] == position }
+    }
+  }
+
+  symbols
 }
 
 fn parse_definitions(all_lines: [Line]) -> Definitions {
+  claim if succeeds { not has_a_loop(all_lines) }
+
   lines = defining_lines(all_lines)
+  order = in_order_of_use(lines)
+  proof an_order_rules_out_loops(all_lines, lines, order)
+
   var definitions: Definitions = Map()
-  for symbol in in_order_of_use(lines) {
+  for symbol in order {
     line = lines[symbol]
     definitions[symbol] = parse_definition(symbol, line.tokens, definitions) catch problem {
       fail BadLine { line: line.number, problem }
@@ -195,6 +255,9 @@ fn parse_definitions(all_lines: [Line]) -> Definitions {
 
 // Returns the phrases in the file's order.
 pub fn parse(file: Str) -> List<Phrase> {
+  // A pattern that refers to itself, directly or through others, is rejected.
+  claim if syntax.parse_lines(file) returns parsed and has_a_loop(parsed) { fails }
+
   lines = syntax.parse_lines(file)
   definitions = parse_definitions(lines)
   lines.filter_map(line => parse_phrase(line, definitions) catch problem {

@@ -97,6 +97,16 @@ test "of all the ways that three parts can use each other, just those with a loo
   }
 }
 
+test "a long chain is accepted, and once it's closed, the whole loop is shown" {
+  symbols = List.filled_by(200, i => "s{i}")
+  is_blank = each(true, false)
+  spelled = symbols.map(label => if is_blank { "\{{label}}" } else { "<{label}>" })
+  chain = List.filled_by(199, i => "{spelled[i]} = {spelled[i + 1]}\n").join("")
+  expect accepts("{chain}{spelled[199]} = hall\ngo: go {spelled[0]}", "go hall")
+  expect complaint("{chain}{spelled[199]} = hall | {spelled[7]}")
+    == "8: {spelled[7]} refers to itself: {spelled[7..].join(" -> ")} -> {spelled[7]}"
+}
+
 test "a blank lists names, ranges and the names of other blanks" {
   file = "go: go \{place}\n\{place} = \{room} | 8..10 | Back Garden\n\{room} = living room"
   expect accepts(file, "go {each("living room", "8", "9", "10", "back garden")}")

@@ -1,0 +1,53 @@
+// Why a file that has a loop is rejected: its symbols can't each come after those that they use.
+part of phrases
+
+spec fn has_each_definition(defining: Map<Symbol, Line>, lines: [Line]) -> Bool {
+  every line in lines {
+    if line.heading is :definition(symbol) { defining.get(symbol) == line }
+  }
+}
+
+// Are all the symbols there, each after those that it uses?
+spec fn is_order_of_use(lines: Map<Symbol, Line>, order: [Symbol]) -> Bool {
+  every symbol, _ in lines { order.has(symbol) } and every i, symbol in order {
+    every used, _ in lines {
+      if lines.get(symbol) is some(line) and line.tokens.has(:symbol(used)) {
+        any j in 0..i { order[j] == used }
+      }
+    }
+  }
+}
+
+proof fn an_order_rules_out_loops(lines: [Line], defining: Map<Symbol, Line>, order: [Symbol]) {
+  require has_each_definition(defining, lines), is_order_of_use(defining, order)
+  claim not has_a_loop(lines)
+
+  prove every chain: List<Symbol> {
+    if is_loop(lines, chain) { false }
+  } by {
+    no_loop_among_first(lines, defining, order, chain, order.size)
+    prove refers_to(lines, chain[chain.size - 1], chain[0])
+  }
+}
+
+// The first of a loop's symbols to come in the order would have to come after the next in the loop.
+proof fn no_loop_among_first(
+  lines: [Line],
+  defining: Map<Symbol, Line>,
+  order: [Symbol],
+  chain: [Symbol],
+  count: Int,
+) {
+  require has_each_definition(defining, lines), is_order_of_use(defining, order)
+  require is_loop(lines, chain), 0 <= count <= order.size
+  claim every i in 0..count { not chain.has(order[i]) }
+
+  if count == 0 { return }
+  no_loop_among_first(lines, defining, order, chain, count - 1)
+  if chain.find(order[count - 1]) is some(at) {
+    next = if at + 1 < chain.size { at + 1 } else { 0 }
+    prove refers_to(lines, chain[at], chain[next])
+    prove refers_to(lines, chain[next], chain[if next + 1 < chain.size { next + 1 } else { 0 }])
+    prove defining.has(chain[next])
+  }
+}
