@@ -1,7 +1,9 @@
 // Compiles patterns into a graph without cycles. A pattern's sentences are spelled by the paths
 // from its start to the end, which all the patterns share.
-import ./pattern { Blank, Name, Pattern }
+import ./pattern { Blank, Filling, Name, Pattern, Progress, lead_in_turn, leads, matches }
 import ./words { Word }
+
+part proofs/paths
 
 pub type NodeId = Size
 pub const end: NodeId = 0
@@ -17,59 +19,133 @@ pub data Node { edges: Map<Word, List<Edge>> = Map(), skips: List<NodeId> = [] }
 
 pub type WordGraph {
   pub readonly nodes: List<Node>,
-  labels: Map<Text, Int> = Map(),
-  names: Map<Name, Int> = Map(),
+  pub readonly labels: Map<Text, Int> = Map(),
+  pub readonly names: Map<Name, Int> = Map(),
 }
+  // No two labels have the same number, and nor do two names.
+  claim every label, number in @labels { @labels.position(label) == number }
+  claim every name, number in @names { @names.position(name) == number }
 
 pub fn WordGraph.new() -> WordGraph { WordGraph { nodes: [Node {}] } }
 
 fn WordGraph.add_node(edit self) -> NodeId {
+  claim @includes(old self)
+
   @nodes.push(Node {})
   @nodes.size - 1
 }
 
 fn WordGraph.add_edge(edit self, from: NodeId, word: Word, edge: Edge) {
+  claim @includes(old self) and @has_edge(from, word, edge)
+
   @nodes[from].edges.get_or_insert(word, []).push(edge)
 }
 
+fn WordGraph.add_skip(edit self, from: NodeId, to: NodeId) {
+  claim @includes(old self) and @has_skip(from, to)
+
+  @nodes[from].skips.push_unique(to)
+}
+
 pub fn WordGraph.label_number(edit self, label: Text) -> Int {
+  claim @includes(old self) and @labels.get(label) == result
+
   @labels.get_or_insert(label, @labels.size)
 }
 
-fn WordGraph.name_number(edit self, name: Name) -> Int { @names.get_or_insert(name, @names.size) }
+fn WordGraph.name_number(edit self, name: Name) -> Int {
+  claim @includes(old self) and @names.get(name) == result
+
+  @names.get_or_insert(name, @names.size)
+}
 
 // Names that begin alike share nodes, so comparing two blanks doesn't try each pair of names.
+type SharedNodes = Map<(NodeId, Word), NodeId>
+
+// Adds a path for all but the last word of a name, and returns the node where it ends.
+fn WordGraph.connect_start_of_name(
+  edit self,
+  name: Name,
+  from: NodeId,
+  edit node_after: SharedNodes,
+) -> NodeId {
+  proved require @has_edges_of(node_after)
+  claim @includes(old self) and @has_edges_of(node_after)
+  claim name.size > 0 and @spells_words(name, name.size - 1, from, result)
+
+  var at = from
+  for done, word in name[..name.size - 1] {
+    invariant @includes(old self) and @has_edges_of(node_after)
+    invariant @spells_words(name, done, from, at)
+
+    spec before = self
+    spec previous = at
+    at = node_after.get_or_insert_by((at, copy word), () => {
+      node = @add_node()
+      @add_edge(at, word, Edge { to: node })
+      node
+    })
+
+    proof words_stay_spelled(before, self, name, done, from, previous)
+    prove @has_edge(previous, name[done], Edge { to: at })
+  }
+
+  at
+}
+
 fn WordGraph.connect_names(edit self, blank: Blank, from: NodeId, to: NodeId) {
+  claim @includes(old self)
+  claim every name in blank.names { @spells_name(blank.label, name, from, to) }
+
   label = @label_number(blank.label)
-  var node_after = Map<(NodeId, Word), NodeId>()
+  var node_after: SharedNodes = Map()
   for name in blank.names {
-    var at = from
-    for word in name[..name.size - 1] {
-      at = node_after.get_or_insert_by((at, copy word), () => {
-        node = @add_node()
-        @add_edge(at, word, Edge { to: node })
-        node
-      })
+    invariant @includes(old self)
+      and @has_edges_of(node_after)
+      and @labels.get(blank.label) == label
+    invariant every other in blank.names {
+      _rest.has(other) or @spells_name(blank.label, other, from, to)
     }
 
+    spec before = self
+    at = @connect_start_of_name(name, from, edit node_after)
+    spec started = self
     fill = Fill { label, name: @name_number(name) }
     @add_edge(at, name[name.size - 1], Edge { to, fill })
+    proof words_stay_spelled(started, self, name, name.size - 1, from, at)
+    prove @spells_name(blank.label, name, from, to)
+    proof names_stay_spelled(before, self, blank.label, from, to)
   }
 }
 
 // Adds paths that spell the pattern's sentences. None leads back into `from` or onward from `to`,
 // so alternatives can share those two nodes without mixing.
 fn WordGraph.connect(edit self, pattern: Pattern, from: NodeId, to: NodeId) {
+  claim @includes(old self) and @spells(pattern, from, to)
+
   match pattern {
     :word(word) => @add_edge(from, word, Edge { to })
     :blank(blank) => @connect_names(blank, from, to)
-    :choice(options) => for option in options { @connect(option, from, to) }
-    :sequence([]) => @nodes[from].skips.push_unique(to)
+    :choice(options) => for done, option in options {
+      invariant @includes(old self) and every i in 0..done { @spells(options[i], from, to) }
+
+      spec before = self
+      @connect(option, from, to)
+      prove every i in 0..done { @spells(options[i], from, to) } by {
+        stays_spelled(before, self, options[i], from, to)
+      }
+    }
+    :sequence([]) => @add_skip(from, to)
     :sequence(parts) => {
       var at = from
       for index, part in parts {
+        invariant @includes(old self) and @spells_in_turn(parts, index, from, at)
+        invariant index < parts.size or at == to
+
+        spec before = self
         next = if index == parts.size - 1 { to } else { @add_node() }
         @connect(part, at, next)
+        proof parts_stay_spelled(before, self, parts, index, from, at)
         at = next
       }
     }
@@ -78,6 +154,8 @@ fn WordGraph.connect(edit self, pattern: Pattern, from: NodeId, to: NodeId) {
 
 // Returns the node where the pattern starts.
 pub fn WordGraph.add(edit self, pattern: Pattern) -> NodeId {
+  claim @includes(old self) and @spells(pattern, result, end)
+
   start = @add_node()
   @connect(pattern, start, end)
   start
