@@ -3,7 +3,7 @@
 import ./pattern { Blank, Filling, Name, Pattern, Progress, lead_in_turn, leads, matches }
 import ./words { Word }
 
-part proofs/paths
+part proofs/paths, proofs/endings
 
 pub type NodeId = Size
 pub const end: NodeId = 0
@@ -21,27 +21,36 @@ pub type WordGraph {
   pub readonly nodes: List<Node>,
   pub readonly labels: Map<Text, Int> = Map(),
   pub readonly names: Map<Name, Int> = Map(),
+  endings: ProofOnly<List<Ending>>,  // for each node, what its paths to the end may say
 }
+  claim @endings.size == @nodes.size and @endings.first() is some(:nothing)
+  claim @keeps_to_endings()
+
   // No two labels have the same number, and nor do two names.
   claim every label, number in @labels { @labels.position(label) == number }
   claim every name, number in @names { @names.position(name) == number }
 
-pub fn WordGraph.new() -> WordGraph { WordGraph { nodes: [Node {}] } }
+pub fn WordGraph.new() -> WordGraph {
+  WordGraph { nodes: [Node {}], endings: proof_only([:nothing]) }
+}
 
-fn WordGraph.add_node(edit self) -> NodeId {
-  claim @includes(old self)
+fn WordGraph.add_node(edit self, ending: ProofOnly<Ending>) -> NodeId {
+  claim @includes(old self) and @has_ending(result, ending)
 
   @nodes.push(Node {})
+  @endings = proof_only(@endings + [ending])
   @nodes.size - 1
 }
 
 fn WordGraph.add_edge(edit self, from: NodeId, word: Word, edge: Edge) {
+  proved require @may_join(:word(word), from, edge.to)
   claim @includes(old self) and @has_edge(from, word, edge)
 
   @nodes[from].edges.get_or_insert(word, []).push(edge)
 }
 
 fn WordGraph.add_skip(edit self, from: NodeId, to: NodeId) {
+  proved require @may_skip(from, to)
   claim @includes(old self) and @has_skip(from, to)
 
   @nodes[from].skips.push_unique(to)
@@ -69,19 +78,21 @@ fn WordGraph.connect_start_of_name(
   from: NodeId,
   edit node_after: SharedNodes,
 ) -> NodeId {
-  proved require @has_edges_of(node_after)
+  proved require from < @nodes.size and @has_edges_of(node_after)
   claim @includes(old self) and @has_edges_of(node_after)
   claim name.size > 0 and @spells_words(name, name.size - 1, from, result)
+  claim @follows_words(name, name.size - 1, from, result)
 
   var at = from
   for done, word in name[..name.size - 1] {
     invariant @includes(old self) and @has_edges_of(node_after)
-    invariant @spells_words(name, done, from, at)
+    invariant @spells_words(name, done, from, at) and @follows_words(name, done, from, at)
 
     spec before = self
     spec previous = at
+    ending: ProofOnly<Ending> = proof_only(:after(:word(word), @endings[at]))
     at = node_after.get_or_insert_by((at, copy word), () => {
-      node = @add_node()
+      node = @add_node(ending)
       @add_edge(at, word, Edge { to: node })
       node
     })
@@ -93,7 +104,8 @@ fn WordGraph.connect_start_of_name(
   at
 }
 
-fn WordGraph.connect_names(edit self, blank: Blank, from: NodeId, to: NodeId) {
+fn WordGraph.connect_names(edit self, blank: Frozen<Blank>, from: NodeId, to: NodeId) {
+  proved require @may_join(:blank(blank), from, to)
   claim @includes(old self)
   claim every name in blank.names { @spells_name(blank.label, name, from, to) }
 
@@ -111,6 +123,7 @@ fn WordGraph.connect_names(edit self, blank: Blank, from: NodeId, to: NodeId) {
     at = @connect_start_of_name(name, from, edit node_after)
     spec started = self
     fill = Fill { label, name: @name_number(name) }
+    proof last_word_may_join(self, blank, name, from, at, to)
     @add_edge(at, name[name.size - 1], Edge { to, fill })
     proof words_stay_spelled(started, self, name, name.size - 1, from, at)
     prove @spells_name(blank.label, name, from, to)
@@ -121,6 +134,7 @@ fn WordGraph.connect_names(edit self, blank: Blank, from: NodeId, to: NodeId) {
 // Adds paths that spell the pattern's sentences. None leads back into `from` or onward from `to`,
 // so alternatives can share those two nodes without mixing.
 fn WordGraph.connect(edit self, pattern: Pattern, from: NodeId, to: NodeId) {
+  proved require @may_join(pattern, from, to)
   claim @includes(old self) and @spells(pattern, from, to)
 
   match pattern {
@@ -140,10 +154,15 @@ fn WordGraph.connect(edit self, pattern: Pattern, from: NodeId, to: NodeId) {
       var at = from
       for index, part in parts {
         invariant @includes(old self) and @spells_in_turn(parts, index, from, at)
-        invariant index < parts.size or at == to
+        invariant if index < parts.size { @follows_parts(parts, index, from, at) } else { at == to }
 
         spec before = self
-        next = if index == parts.size - 1 { to } else { @add_node() }
+        next = if index == parts.size - 1 {
+          to
+        } else {
+          @add_node(proof_only(:after(part, @endings[at])))
+        }
+
         @connect(part, at, next)
         proof parts_stay_spelled(before, self, parts, index, from, at)
         at = next
@@ -152,19 +171,28 @@ fn WordGraph.connect(edit self, pattern: Pattern, from: NodeId, to: NodeId) {
   }
 }
 
+// Do the paths from this node say all of the pattern's sentences, and no others?
+pub spec fn WordGraph.compiles(self, pattern: Pattern, start: NodeId) -> Bool {
+  @spells(pattern, start, end) and @has_ending(start, :all_of(pattern))
+}
+
 // Returns the node where the pattern starts.
 pub fn WordGraph.add(edit self, pattern: Pattern) -> NodeId {
-  claim @includes(old self) and @spells(pattern, result, end)
+  claim @includes(old self) and @compiles(pattern, result)
 
-  start = @add_node()
+  start = @add_node(proof_only(:all_of(pattern)))
   @connect(pattern, start, end)
   start
 }
 
 // Adds all the nodes that skips lead to. The result is sorted, so that equal sets are equal lists.
 pub fn WordGraph.with_skips(self, nodes: [NodeId]) -> List<NodeId> {
+  claim every node in result { @ends_within(node, nodes) }
+
   var reached = Set.of(nodes), index = 0
   while index < reached.size {
+    invariant every node in reached { @ends_within(node, nodes) }
+
     reached.extend(@nodes[reached.key_at(index)].skips)
     index += 1
   }
@@ -174,8 +202,14 @@ pub fn WordGraph.with_skips(self, nodes: [NodeId]) -> List<NodeId> {
 
 // Returns every node that this word can lead to from any of these.
 pub fn WordGraph.after_word(self, nodes: [NodeId], word: Word) -> List<NodeId> {
+  claim @comes_after(result, nodes, word)
+
   var reached = List<NodeId>()
   for node in nodes {
+    invariant every next in reached {
+      any from in nodes { @may_join(:word(word), from, next) }
+    }
+
     edges = @nodes[node].edges.get(word) else continue
     for edge in edges { reached.push(edge.to) }
   }

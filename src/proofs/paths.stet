@@ -10,7 +10,11 @@ pub spec fn WordGraph.has_skip(self, from: NodeId, to: NodeId) -> Bool {
 }
 
 spec fn WordGraph.has_edges_of(self, node_after: SharedNodes) -> Bool {
-  every key, to in node_after { @has_edge(key.0, key.1, Edge { to }) }
+  every key, to in node_after {
+    @has_edge(key.0, key.1, Edge { to })
+      and @endings.get(key.0) is some(ending)
+      and @has_ending(to, :after(:word(key.1), ending))
+  }
 }
 
 pub spec fn WordGraph.stands_for(self, fill: Fill, label: Text, name: Name) -> Bool {
@@ -33,6 +37,8 @@ pub spec fn WordGraph.includes(self, earlier: WordGraph) -> Bool {
     }
     and every label, number in earlier.labels { @labels.get(label) == number }
     and every name, number in earlier.names { @names.get(name) == number }
+    and earlier.endings.size <= @endings.size
+    and every node, ending in earlier.endings { identical(@endings[node], ending) }
 }
 
 // Does the graph have the pattern's paths between these two nodes? It may have others too.

@@ -1,0 +1,258 @@
+// Why no sentence is made up. Each node is given the endings that its paths may say, and an edge or
+// a skip can only be added if it keeps to them. A pattern's start may say just its sentences.
+part of word_graph
+
+// Like `leads`, but about the words alone: does the pattern match those from `first` up to `last`?
+spec fn spans(pattern: Pattern, sentence: [Word], first: Size, last: Size) -> Bool {
+  match pattern {
+    :word(word) => first < sentence.size and sentence[first] == word and last == first + 1
+    :blank(blank) => first < last <= sentence.size and blank.names.has(sentence[first..last])
+    :sequence(parts) => span_in_turn(parts, parts.size, sentence, first, last)
+    :choice(options) => any option in options { spans(option, sentence, first, last) }
+  }
+}
+
+spec fn span_in_turn(
+  parts: [Pattern],
+  count: Int,
+  sentence: [Word],
+  first: Size,
+  last: Size,
+) -> Bool {
+  if not 0 < count <= parts.size { return first == last }
+  any middle: Size {
+    span_in_turn(parts, count - 1, sentence, first, middle)
+      and spans(parts[count - 1], sentence, middle, last)
+  }
+}
+
+// What may be left of a sentence at some node.
+spec type Ending =
+  | nothing
+  | all_of(Pattern)
+  | after(Pattern, earlier: Ending)  // whatever makes `earlier`, once the pattern is put in front
+
+// May the sentence end in this way, from its word `at` on?
+spec fn allows(ending: Ending, sentence: [Word], at: Size) -> Bool {
+  match ending {
+    :nothing => at == sentence.size
+    :all_of(pattern) => any last: Size {
+      last == sentence.size and spans(pattern, sentence, at, last)
+    }
+    :after(pattern, earlier) => every first: Size {
+      if spans(pattern, sentence, first, at) { allows(earlier, sentence, first) }
+    }
+  }
+}
+
+spec fn WordGraph.has_ending(self, node: NodeId, ending: Ending) -> Bool {
+  node < @endings.size and identical(@endings[node], ending)
+}
+
+pub spec fn WordGraph.may_end(self, node: NodeId, sentence: [Word], at: Size) -> Bool {
+  node < @endings.size and allows(@endings[node], sentence, at)
+}
+
+// Would paths for the pattern between these nodes keep to their endings?
+spec fn WordGraph.may_join(self, pattern: Pattern, from: NodeId, to: NodeId) -> Bool {
+  from < @endings.size and to < @endings.size and fits(pattern, @endings[from], @endings[to])
+}
+
+spec fn fits(pattern: Pattern, before: Ending, after: Ending) -> Bool {
+  every sentence: List<Word> {
+    every first: Size {
+      every last: Size {
+        if spans(pattern, sentence, first, last) and allows(after, sentence, last) {
+          allows(before, sentence, first)
+        }
+      }
+    }
+  }
+}
+
+spec fn WordGraph.may_skip(self, from: NodeId, to: NodeId) -> Bool {
+  @may_join(:sequence([]), from, to)
+}
+
+spec fn WordGraph.keeps_to_endings(self) -> Bool {
+  every from: NodeId {
+    every word: Word {
+      every edge: Edge {
+        if @has_edge(from, word, edge) { @may_join(:word(word), from, edge.to) }
+      }
+    }
+  }
+    and every from: NodeId {
+      every to: NodeId {
+        if @has_skip(from, to) { @may_skip(from, to) }
+      }
+    }
+}
+
+// Is an ending allowed at `to`, unless the name's first words make it one that `from` rules out?
+spec fn WordGraph.follows_words(self, name: Name, count: Int, from: NodeId, to: NodeId) -> Bool {
+  from < @endings.size
+    and to < @endings.size
+    and 0 <= count <= name.size
+    and every sentence: List<Word> {
+      every last: Size {
+        @may_end(to, sentence, last)
+          or (count <= last
+            and (every i in 0..count { sentence.get(last - count + i) == name[i] })
+            and not @may_end(from, sentence, last - count))
+      }
+    }
+}
+
+// The same, after the first parts of a sequence.
+spec fn WordGraph.follows_parts(
+  self,
+  parts: [Pattern],
+  count: Int,
+  from: NodeId,
+  to: NodeId,
+) -> Bool {
+  from < @endings.size and to < @endings.size and every sentence: List<Word> {
+    every last: Size {
+      @may_end(to, sentence, last) or any first: Size {
+        span_in_turn(parts, count, sentence, first, last) and not @may_end(from, sentence, first)
+      }
+    }
+  }
+}
+
+proof fn last_word_may_join(
+  graph: WordGraph,
+  blank: Frozen<Blank>,
+  name: Name,
+  from: NodeId,
+  at: NodeId,
+  to: NodeId,
+) {
+  require graph.may_join(:blank(blank), from, to), blank.names.has(name), name.size > 0
+  require graph.follows_words(name, name.size - 1, from, at)
+  claim graph.may_join(:word(name[name.size - 1]), at, to)
+}
+
+// Is each ending of this node an ending of one of those?
+pub spec fn WordGraph.ends_within(self, node: NodeId, others: [NodeId]) -> Bool {
+  every sentence: List<Word> {
+    every at: Size {
+      if @may_end(node, sentence, at) {
+        any other in others { @may_end(other, sentence, at) }
+      }
+    }
+  }
+}
+
+// With the word in front, is each ending of a later node an ending of an earlier one?
+pub spec fn WordGraph.comes_after(self, later: [NodeId], earlier: [NodeId], word: Word) -> Bool {
+  every sentence: List<Word> {
+    every at: Size {
+      if at < sentence.size
+          and sentence[at] == word
+          and any node in later { @may_end(node, sentence, at + 1) } {
+        any node in earlier { @may_end(node, sentence, at) }
+      }
+    }
+  }
+}
+
+// Can the pattern lead on from here, up to the word `last`? Each filling takes at least one word.
+spec fn leads_up_to(pattern: Pattern, sentence: [Word], from: Progress, last: Size) -> Bool {
+  any to: Progress {
+    to.used == last and to.fillings.size <= last and leads(pattern, sentence, from, to)
+  }
+}
+
+spec fn lead_in_turn_up_to(
+  parts: [Pattern],
+  count: Int,
+  sentence: [Word],
+  from: Progress,
+  last: Size,
+) -> Bool {
+  any to: Progress {
+    to.used == last and to.fillings.size <= last and lead_in_turn(parts, count, sentence, from, to)
+  }
+}
+
+proof fn a_span_leads(pattern: Pattern, sentence: List<Word>, from: Progress, last: Size) {
+  require spans(pattern, sentence, from.used, last), from.fillings.size <= from.used
+  require sentence.size <= Size.max_items()
+  claim leads_up_to(pattern, sentence, from, last)
+
+  match pattern {
+    :word(_) => {
+      prove leads(pattern, sentence, from, Progress { used: last, fillings: from.fillings })
+    }
+    :blank(blank) => {
+      filling = Filling { label: blank.label, name: sentence[from.used..last], start: from.used }
+      prove leads(pattern, sentence, from, Progress {
+        used: last,
+        fillings: from.fillings + [filling],
+      })
+    }
+    :sequence(parts) => spans_lead_in_turn(parts, parts.size, sentence, from, last)
+    :choice(options) => {
+      prove every option in options {
+        if spans(option, sentence, from.used, last) { leads_up_to(option, sentence, from, last) }
+      } by {
+        a_span_leads(option, sentence, from, last)
+      }
+    }
+  }
+}
+
+proof fn spans_lead_in_turn(
+  parts: [Pattern],
+  count: Int,
+  sentence: List<Word>,
+  from: Progress,
+  last: Size,
+) {
+  require span_in_turn(parts, count, sentence, from.used, last), from.fillings.size <= from.used
+  require sentence.size <= Size.max_items()
+  claim lead_in_turn_up_to(parts, count, sentence, from, last)
+
+  if not 0 < count <= parts.size {
+    prove lead_in_turn(parts, count, sentence, from, from)
+    return
+  }
+
+  prove every at: Size {
+    if span_in_turn(parts, count - 1, sentence, from.used, at) {
+      lead_in_turn_up_to(parts, count - 1, sentence, from, at)
+    }
+  } by {
+    spans_lead_in_turn(parts, count - 1, sentence, from, at)
+  }
+
+  prove every middle: Progress {
+    if middle.fillings.size <= middle.used
+        and spans(parts[count - 1], sentence, middle.used, last) {
+      leads_up_to(parts[count - 1], sentence, middle, last)
+    }
+  } by {
+    a_span_leads(parts[count - 1], sentence, middle, last)
+  }
+}
+
+pub proof fn each_ending_is_a_match(
+  graph: WordGraph,
+  pattern: Pattern,
+  start: NodeId,
+  sentence: List<Word>,
+) {
+  require graph.compiles(pattern, start), graph.may_end(start, sentence, 0)
+  require sentence.size <= Size.max_items()
+  claim any fillings: List<Filling> { matches(pattern, sentence, fillings) }
+
+  a_span_leads(pattern, sentence, Progress { used: 0, fillings: [] }, sentence.size)
+  prove every to: Progress {
+    if to.used == sentence.size
+        and leads(pattern, sentence, Progress { used: 0, fillings: [] }, to) {
+      matches(pattern, sentence, to.fillings)
+    }
+  }
+}
