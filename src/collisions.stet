@@ -1,10 +1,13 @@
 // Finds the sentences that mean two things. The word graphs only propose a sentence, and the proved
 // matcher has to confirm it before it's reported.
-import ./meaning { Reading, is_best, is_reading, mean_the_same }
-import ./overlap { Difference, Question }
-import ./phrases { Phrase }
+import ./meaning { Reading, is_best, is_reading, mean_the_same, reads }
+import ./overlap { Difference, Example, Question, answers, next_filling }
+import ./pattern { Filling, has_distinct_labels }
+import ./phrases { Phrase, are_in_order }
 import ./word_graph { NodeId, WordGraph }
 import ./words { Word }
+
+part proofs/collisions
 
 // `settled_by` is a reading whose priority is above at least one of the two. It may be the other.
 pub data Collision { sentence: List<Word>, first: Reading, second: Reading, settled_by: Reading? }
@@ -22,11 +25,64 @@ pub spec fn is_real(book: [Phrase], collision: Collision) -> Bool {
     }
 }
 
+// Do the two phrases give this sentence different meanings?
+pub spec fn collide_on(a: Phrase, b: Phrase, sentence: [Word]) -> Bool {
+  any first: Reading {
+    any second: Reading {
+      reads(a, sentence, first) and reads(b, sentence, second) and not mean_the_same(first, second)
+    }
+  }
+}
+
+// Does a priority outrank at least one of the two phrases on this sentence?
+pub spec fn is_settled(book: [Phrase], a: Phrase, b: Phrase, sentence: [Word]) -> Bool {
+  any winner: Reading {
+    is_reading(book, sentence, winner) and winner.priority > min(a.priority, b.priority)
+  }
+}
+
+// Is this what the user should be told, given that the phrases collide on this sentence? An
+// ambiguous sentence comes before a settled one, and otherwise a shorter one comes first.
+pub spec fn reports(
+  collision: Collision,
+  book: [Phrase],
+  a: Phrase,
+  b: Phrase,
+  sentence: [Word],
+) -> Bool {
+  is_as_short = collision.sentence.size <= sentence.size
+  is_ambiguous = collision.settled_by is none
+  is_between(collision, a, b)
+    and if is_settled(book, a, b, sentence) {
+      is_ambiguous or is_as_short
+    } else {
+      is_ambiguous and is_as_short
+    }
+}
+
+pub spec fn is_between(collision: Collision, a: Phrase, b: Phrase) -> Bool {
+  reads(a, collision.sentence, collision.first) and reads(b, collision.sentence, collision.second)
+}
+
+// Whichever sentence the two phrases collide on, does one of these collisions report it?
+pub spec fn has_report(collisions: [Collision], book: [Phrase], a: Phrase, b: Phrase) -> Bool {
+  every sentence: List<Word> {
+    if collide_on(a, b, sentence) {
+      any collision in collisions { reports(collision, book, a, b, sentence) }
+    }
+  }
+}
+
+spec fn lines_of(collision: Collision) -> (Int, Int) {
+  (collision.first.line, collision.second.line)
+}
+
 // Two phrases, by their places in the book. They may be the same phrase.
 data Pair { first: Size, second: Size }
 
 fn confirm(book: [Phrase], pair: Pair, take sentence: List<Word>) -> Collision {
-  claim is_real(book, result)
+  claim is_real(book, result) and is_between(result, book[pair.first], book[pair.second])
+  claim result.sentence == old sentence
 
   seconds = meaning.readings_of(book[pair.second], sentence)
   for first in meaning.readings_of(book[pair.first], sentence) {
@@ -42,13 +98,46 @@ fn confirm(book: [Phrase], pair: Pair, take sentence: List<Word>) -> Collision {
 type Compiled { graph: WordGraph, starts: List<NodeId>, labels: List<List<Int>> }
 
 fn compile(book: [Phrase]) -> Compiled {
-  var graph = WordGraph()
-  starts = book.map(phrase => graph.add(phrase.pattern))
-  labels = book.map(phrase => phrase.blank_labels.map(label => graph.label_number(label)))
+  claim result.starts.size == book.size and result.labels.size == book.size
+  claim every index in 0..book.size {
+    has_phrase(result.graph, book[index], result.starts[index], result.labels[index])
+  }
+
+  var graph = WordGraph(), starts = List<NodeId>(), labels = List<List<Int>>()
+  for done, phrase in book {
+    invariant starts.size == done and labels.size == done
+    invariant every index in 0..done {
+      has_phrase(graph, book[index], starts[index], labels[index])
+    }
+
+    spec before = graph
+    start = graph.add(phrase.pattern)
+    spec added = graph
+    labels.push(label_numbers(edit graph, phrase))
+    starts.push(start)
+    proof word_graph.stays_spelled(added, graph, phrase.pattern, start, word_graph.end)
+    prove every index in 0..done {
+      has_phrase(graph, book[index], starts[index], labels[index])
+    } by {
+      word_graph.stays_spelled(before, graph, book[index].pattern, starts[index], word_graph.end)
+    }
+  }
+
   Compiled { graph, starts, labels }
 }
 
+fn label_numbers(edit graph: WordGraph, phrase: Phrase) -> List<Int> {
+  claim graph.includes(old graph)
+  claim every label in phrase.blank_labels {
+    graph.labels.get(label) is some(number) and result.has(number)
+  }
+
+  phrase.blank_labels.map(label => graph.label_number(label))
+}
+
 fn question_for(book: [Phrase], compiled: Compiled, pair: Pair) -> Question {
+  claim asks_about(result, book, compiled, pair) and result.avoided.is_empty()
+
   differences: List<Difference> = if book[pair.first].action != book[pair.second].action {
     [:differ]
   } else {
@@ -68,9 +157,19 @@ fn start_of(book: [Phrase], compiled: Compiled, reading: Reading) -> NodeId {
 
 // Gives a shortest sentence that no priority settles, or failing that a shortest of all.
 fn collide(book: [Phrase], compiled: Compiled, pair: Pair) -> Collision? {
-  claim if result is some(collision) { is_real(book, collision) }
+  spec a = book[pair.first]
+  spec b = book[pair.second]
+  proved require pair.first < book.size and pair.second < book.size
+  proved require are_in_order(book) and is_compiled(book, compiled)
+  claim if result is some(collision) { is_real(book, collision) and is_between(collision, a, b) }
+  claim every sentence: List<Word> {
+    if collide_on(a, b, sentence) {
+      result is some(collision) and reports(collision, book, a, b, sentence)
+    }
+  }
 
   var question = question_for(book, compiled, pair)
+  proof collisions_are_answers(book, compiled, pair, question)
   shortest = confirm(book, pair, try overlap.shortest(compiled.graph, question))
   if book[pair.first].priority != book[pair.second].priority { return shortest }
 
@@ -78,12 +177,21 @@ fn collide(book: [Phrase], compiled: Compiled, pair: Pair) -> Collision? {
   // that's avoided can multiply the search's states, so only those that get in the way are.
   var latest = copy shortest
   while latest.settled_by is some(winner) {
+    invariant asks_about(question, book, compiled, pair)
+    invariant is_real(book, latest) and is_between(latest, a, b)
+    invariant every other: List<Word> {
+      if collide_on(a, b, other) and not is_settled(book, a, b, other) {
+        latest.sentence.size <= other.size
+      }
+    }
+
     start = start_of(book, compiled, winner)
     if question.avoided.has(start) {
       panic("the word graphs gave a sentence that they had to avoid")
     }
 
     question.avoided.push(start)
+    proof collisions_are_answers(book, compiled, pair, question)
     sentence = overlap.shortest(compiled.graph, question) else return shortest
     latest = confirm(book, pair, sentence)
   }
@@ -93,12 +201,45 @@ fn collide(book: [Phrase], compiled: Compiled, pair: Pair) -> Collision? {
 
 // Returns one collision for each pair of phrases that has any, in the book's order.
 pub fn find(book: [Phrase]) -> List<Collision> {
+  proved require are_in_order(book)
   claim every collision in result { is_real(book, collision) }
+
+  // No collision is missed, or called settled when it's ambiguous, or shown by too long a sentence.
+  claim every first in 0..book.size {
+    every second in first..book.size { has_report(result, book, book[first], book[second]) }
+  }
+
+  // A pair is reported once, in the book's order.
+  claim every i in 1..result.size { lines_of(result[i - 1]) < lines_of(result[i]) }
 
   compiled = compile(book)
   var collisions = List<Collision>()
   for first in 0..book.size {
+    invariant every i in 0..first {
+      every j in i..book.size { has_report(collisions, book, book[i], book[j]) }
+    }
+
+    invariant if collisions.last() is some(last) {
+      first > 0 and last.first.line <= book[first - 1].line
+    }
+
+    invariant every i in 1..collisions.size {
+      lines_of(collisions[i - 1]) < lines_of(collisions[i])
+    }
+
+    spec earlier = collisions
     for second in first..book.size {
+      invariant every collision in earlier { collisions.has(collision) }
+      invariant every j in first..second { has_report(collisions, book, book[first], book[j]) }
+      invariant if collisions.last() is some(last) {
+        last.first.line < book[first].line
+          or (second > first and lines_of(last) <= (book[first].line, book[second - 1].line))
+      }
+
+      invariant every i in 1..collisions.size {
+        lines_of(collisions[i - 1]) < lines_of(collisions[i])
+      }
+
       if collide(book, compiled, Pair { first, second }) is some(found) { collisions.push(found) }
     }
   }

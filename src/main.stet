@@ -5,7 +5,7 @@ import printf
 import system
 import ./collisions
 import ./meaning
-import ./phrases { Phrase }
+import ./phrases { Phrase, are_in_order }
 import ./problem { BadLine }
 import ./report
 import ./words
@@ -40,6 +40,8 @@ fn print(lines: [Text]) {
 }
 
 fn check(book: [Phrase]) -> u8 {
+  proved require are_in_order(book)
+
   found = collisions.find(book)
   for collision in found { print(report.of_collision(collision) + [""]) }
   ambiguous = found.count(collision => collision.settled_by is none)

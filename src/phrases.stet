@@ -22,6 +22,13 @@ pub type Phrase {
   // Silence triggers no action.
   claim not any fillings: List<Filling> { matches(@pattern, [], fillings) }
 
+// A reading names its phrase by the line, so no two phrases may have the same one.
+pub spec fn are_in_order(book: [Phrase]) -> Bool {
+  every j in 0..book.size {
+    every i in 0..j { book[i].line < book[j].line }
+  }
+}
+
 // What each symbol stands for, with the symbols that it uses written out.
 type Definitions = Map<Symbol, Pattern>
 
@@ -143,6 +150,8 @@ fn parse_definition(symbol: Symbol, tokens: [Token], definitions: Definitions) -
 
 // Returns none if the line is a definition.
 fn parse_phrase(line: Line, definitions: Definitions) -> Phrase? {
+  claim if succeeds and result is some(phrase) { phrase.line == line.number }
+
   :phrase(action, priority) = line.heading else return none
   whole = parse_pattern(line.tokens, definitions)
   if not whole.ways_to_match([]).is_empty() { fail Problem.all_optional }
@@ -258,9 +267,21 @@ pub fn parse(file: Str) -> List<Phrase> {
   // A pattern that refers to itself, directly or through others, is rejected.
   claim if syntax.parse_lines(file) returns parsed and has_a_loop(parsed) { fails }
 
+  claim if succeeds { are_in_order(result) }
+
   lines = syntax.parse_lines(file)
   definitions = parse_definitions(lines)
-  lines.filter_map(line => parse_phrase(line, definitions) catch problem {
-    fail BadLine { line: line.number, problem }
-  })
+  var book = List<Phrase>()
+  for done, line in lines {
+    invariant are_in_order(book)
+      and every phrase in book { done > 0 and phrase.line <= lines[done - 1].number }
+
+    parsed = parse_phrase(line, definitions) catch problem {
+      fail BadLine { line: line.number, problem }
+    }
+
+    if parsed is some(phrase) { book.push(phrase) }
+  }
+
+  book
 }

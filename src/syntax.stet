@@ -134,6 +134,12 @@ fn without_comment(line: Str) -> Text {
 
 // Leaves out the lines that are blank, or have only a comment.
 pub fn parse_lines(file: Str) -> List<Line> {
+  claim if succeeds {
+    every j in 0..result.size {
+      every i in 0..j { result[i].number < result[j].number }
+    }
+  }
+
   var lines = List<Line>()
   for index, line in file.trim_prefix("\u{feff}").lines() {
     text = without_comment(line)

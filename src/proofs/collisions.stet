@@ -1,0 +1,174 @@
+// Why no collision is missed: each one is an answer to the question that the search is asked.
+part of collisions
+
+spec fn has_phrase(graph: WordGraph, phrase: Phrase, start: NodeId, labels: [Int]) -> Bool {
+  graph.compiles(phrase.pattern, start) and every label in phrase.blank_labels {
+    graph.labels.get(label) is some(number) and labels.has(number)
+  }
+}
+
+spec fn is_compiled(book: [Phrase], compiled: Compiled) -> Bool {
+  compiled.starts.size == book.size
+    and compiled.labels.size == book.size
+    and every index in 0..book.size {
+      has_phrase(compiled.graph, book[index], compiled.starts[index], compiled.labels[index])
+    }
+}
+
+// Does the question watch every way for the pair to differ, and avoid only phrases that outrank it?
+spec fn asks_about(question: Question, book: [Phrase], compiled: Compiled, pair: Pair) -> Bool {
+  a = book.get(pair.first) else return false
+  b = book.get(pair.second) else return false
+  compiled.starts.get(pair.first) == question.left
+    and compiled.starts.get(pair.second) == question.right
+    and if a.action != b.action {
+      question.differences.has(:differ)
+    } else {
+      every index, labels in compiled.labels {
+        if index == pair.first or index == pair.second {
+          every label in labels { question.differences.has(:unfilled(label)) }
+        }
+      }
+    }
+    and every start in question.avoided {
+      any index in 0..book.size {
+        compiled.starts.get(index) == start and book[index].priority > min(a.priority, b.priority)
+      }
+    }
+}
+
+proof fn next_filling_is_the_only_one(fillings: [Filling], filled: Int, label: Text) {
+  decreases max(fillings.size - filled, 0)
+  require has_distinct_labels(fillings), 0 <= filled <= fillings.size
+  claim every i in filled..fillings.size {
+    if fillings[i].label == label { next_filling(fillings, filled, label) == fillings[i] }
+  }
+
+  claim if next_filling(fillings, filled, label) is some(next) {
+    next.label == label and fillings.has(next)
+  }
+
+  if filled < fillings.size { next_filling_is_the_only_one(fillings, filled + 1, label) }
+}
+
+spec fn has_answer(graph: WordGraph, question: Question, sentence: [Word]) -> Bool {
+  any example: Example {
+    example.sentence == sentence and answers(graph, question, example)
+  }
+}
+
+proof fn two_meanings_are_an_answer(
+  book: [Phrase],
+  compiled: Compiled,
+  pair: Pair,
+  question: Question,
+  sentence: List<Word>,
+  first: Reading,
+  second: Reading,
+) {
+  require is_compiled(book, compiled), asks_about(question, book, compiled, pair)
+  require reads(book[pair.first], sentence, first), reads(book[pair.second], sentence, second)
+  require not mean_the_same(first, second), sentence.size <= Size.max_items()
+  require not any start in question.avoided { compiled.graph.may_end(start, sentence, 0) }
+  claim has_answer(compiled.graph, question, sentence)
+
+  graph = compiled.graph
+  (a, b) = (book[pair.first], book[pair.second])
+  word_graph.each_match_has_a_path(graph, a.pattern, question.left, sentence, first.fillings)
+  word_graph.each_match_has_a_path(graph, b.pattern, question.right, sentence, second.fillings)
+  example = Example { sentence, left: first.fillings, right: second.fillings, label: "" }
+  if a.action != b.action {
+    prove answers(graph, question, example)
+    return
+  }
+
+  pattern.blanks_are_filled_once(a.pattern, sentence, first.fillings)
+  pattern.blanks_are_filled_once(b.pattern, sentence, second.fillings)
+  prove every x in first.fillings {
+    if not any y in second.fillings { x.label == y.label and x.name == y.name } {
+      has_answer(graph, question, sentence)
+    }
+  } by {
+    next_filling_is_the_only_one(first.fillings, 0, x.label)
+    next_filling_is_the_only_one(second.fillings, 0, x.label)
+    prove a.blank_labels.has(x.label)
+    prove answers(graph, question, Example { ..example, label: x.label })
+  }
+
+  prove every y in second.fillings {
+    if not any x in first.fillings { x.label == y.label and x.name == y.name } {
+      has_answer(graph, question, sentence)
+    }
+  } by {
+    next_filling_is_the_only_one(first.fillings, 0, y.label)
+    next_filling_is_the_only_one(second.fillings, 0, y.label)
+    prove b.blank_labels.has(y.label)
+    prove answers(graph, question, Example { ..example, label: y.label })
+  }
+}
+
+proof fn an_avoided_sentence_is_settled(
+  book: [Phrase],
+  compiled: Compiled,
+  pair: Pair,
+  question: Question,
+  sentence: List<Word>,
+) {
+  require is_compiled(book, compiled), asks_about(question, book, compiled, pair)
+  require sentence.size <= Size.max_items()
+  claim if any start in question.avoided { compiled.graph.may_end(start, sentence, 0) } {
+    is_settled(book, book[pair.first], book[pair.second], sentence)
+  }
+
+  prove every index, phrase in book {
+    if compiled.graph.may_end(compiled.starts[index], sentence, 0) {
+      any reading: Reading { reads(phrase, sentence, reading) }
+    }
+  } by {
+    word_graph.each_ending_is_a_match(
+      compiled.graph,
+      phrase.pattern,
+      compiled.starts[index],
+      sentence,
+    )
+    prove every fillings: List<Filling> {
+      if pattern.matches(phrase.pattern, sentence, fillings) {
+        reads(phrase, sentence, Reading {
+          line: phrase.line,
+          action: phrase.action,
+          priority: phrase.priority,
+          fillings,
+        })
+      }
+    }
+  }
+}
+
+proof fn collisions_are_answers(
+  book: [Phrase],
+  compiled: Compiled,
+  pair: Pair,
+  question: Question,
+) {
+  require is_compiled(book, compiled), asks_about(question, book, compiled, pair)
+  claim every sentence: List<Word> {
+    if collide_on(book[pair.first], book[pair.second], sentence)
+        and (question.avoided.is_empty()
+          or not is_settled(book, book[pair.first], book[pair.second], sentence)) {
+      has_answer(compiled.graph, question, sentence)
+    }
+  } by {
+    an_avoided_sentence_is_settled(book, compiled, pair, question, sentence)
+    prove every first: Reading {
+      every second: Reading {
+        if reads(book[pair.first], sentence, first)
+            and reads(book[pair.second], sentence, second)
+            and not mean_the_same(first, second) {
+          has_answer(compiled.graph, question, sentence)
+        }
+      }
+    } by {
+      two_meanings_are_an_answer(book, compiled, pair, question, sentence, first, second)
+    }
+  }
+}
