@@ -1,6 +1,6 @@
 // Finds the sentences that mean two things. The word graphs only propose a sentence, and the proved
 // matcher has to confirm it before it's reported.
-import ./meaning { Reading, is_best, is_reading, mean_the_same, reads }
+import ./meaning { Reading, is_ambiguous, is_best, is_reading, mean_the_same, reads }
 import ./overlap { Difference, Example, Question, answers, next_filling }
 import ./pattern { Filling, has_distinct_labels }
 import ./phrases { Phrase, are_in_order }
@@ -209,6 +209,10 @@ pub fn find(book: [Phrase]) -> List<Collision> {
     every second in first..book.size { has_report(result, book, book[first], book[second]) }
   }
 
+  // The user is warned just when something that she could say would be ambiguous.
+  claim result.any(collision => collision.settled_by is none)
+    == any request: List<Word> { is_ambiguous(book, request) }
+
   // A pair is reported once, in the book's order.
   claim every i in 1..result.size { lines_of(result[i - 1]) < lines_of(result[i]) }
 
@@ -244,5 +248,6 @@ pub fn find(book: [Phrase]) -> List<Collision> {
     }
   }
 
+  proof ambiguities_are_reported(book, collisions)
   collisions
 }

@@ -4,11 +4,11 @@ import io
 import printf
 import system
 import ./collisions
-import ./meaning
+import ./meaning { is_ambiguous }
 import ./phrases { Phrase, are_in_order }
 import ./problem { BadLine }
 import ./report
-import ./words
+import ./words { Word }
 
 // Reads a file of voice phrases, and finds the sentences that mean two things.
 data Options { command: Command }
@@ -41,6 +41,9 @@ fn print(lines: [Text]) {
 
 fn check(book: [Phrase]) -> u8 {
   proved require are_in_order(book)
+
+  // A file passes the check just when no request at all would be ambiguous.
+  claim result == if any request: List<Word> { is_ambiguous(book, request) } { 1 } else { 0 }
 
   found = collisions.find(book)
   for collision in found { print(report.of_collision(collision) + [""]) }

@@ -40,6 +40,15 @@ pub spec fn mean_the_same(a: Reading, b: Reading) -> Bool {
     }
 }
 
+// Does the request have two meanings that no priority settles?
+pub spec fn is_ambiguous(book: [Phrase], request: [Word]) -> Bool {
+  any a: Reading {
+    any b: Reading {
+      is_best(book, request, a) and is_best(book, request, b) and not mean_the_same(a, b)
+    }
+  }
+}
+
 fn Reading.fills(self, wanted: Filling) -> Bool {
   @fillings.any(filling => filling.label == wanted.label and filling.name == wanted.name)
 }
@@ -106,6 +115,8 @@ pub fn interpret(book: [Phrase], request: [Word]) -> Verdict {
       }
     }
   }
+
+  claim (result is :ambiguous(_, _)) == is_ambiguous(book, request)
 
   // An ambiguous request has two meanings that no priority settles, and all the best are given.
   claim if result is :ambiguous(tied, _) {

@@ -172,3 +172,36 @@ proof fn collisions_are_answers(
     }
   }
 }
+
+proof fn ambiguities_are_reported(book: [Phrase], collisions: [Collision]) {
+  require every first in 0..book.size {
+    every second in first..book.size { has_report(collisions, book, book[first], book[second]) }
+  }
+
+  claim every request: List<Word> {
+    if is_ambiguous(book, request) {
+      any collision in collisions { collision.settled_by is none }
+    }
+  } by {
+    prove every i in 0..book.size {
+      every j in 0..book.size {
+        every a: Reading {
+          every b: Reading {
+            if reads(book[i], request, a)
+                and reads(book[j], request, b)
+                and is_best(book, request, a)
+                and is_best(book, request, b)
+                and not mean_the_same(a, b) {
+              any collision in collisions { collision.settled_by is none }
+            }
+          }
+        }
+      }
+    } by {
+      (first, second) = (book[min(i, j)], book[max(i, j)])
+      prove not mean_the_same(b, a)
+      prove collide_on(first, second, request) and not is_settled(book, first, second, request)
+      prove has_report(collisions, book, first, second)
+    }
+  }
+}
