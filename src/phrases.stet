@@ -262,10 +262,22 @@ fn parse_definitions(all_lines: [Line]) -> Definitions {
   definitions
 }
 
+pub spec fn has_phrase_of(book: [Phrase], line: Line) -> Bool {
+  :phrase(action, priority) = line.heading else return true
+  any phrase in book {
+    phrase.line == line.number and phrase.action == action and phrase.priority == priority
+  }
+}
+
 // Returns the phrases in the file's order.
 pub fn parse(file: Str) -> List<Phrase> {
   // A pattern that refers to itself, directly or through others, is rejected.
   claim if syntax.parse_lines(file) returns parsed and has_a_loop(parsed) { fails }
+
+  // No phrase is dropped, or given another action or priority.
+  claim if succeeds and syntax.parse_lines(file) returns parsed {
+    every line in parsed { has_phrase_of(result, line) }
+  }
 
   claim if succeeds { are_in_order(result) }
 
@@ -273,6 +285,7 @@ pub fn parse(file: Str) -> List<Phrase> {
   definitions = parse_definitions(lines)
   var book = List<Phrase>()
   for done, line in lines {
+    invariant every i in 0..done { has_phrase_of(book, lines[i]) }
     invariant are_in_order(book)
       and every phrase in book { done > 0 and phrase.line <= lines[done - 1].number }
 

@@ -25,6 +25,19 @@ test "optional words and alternatives nest" {
   expect not accepts(file, each("turn on big lamp #2", "turn on lamp", "please let there be light"))
 }
 
+test "a label has letters of any script, digits, _ and -, in any case" {
+  label = each("Night-Light_2", "ÉTEINS", "बत्ती")
+  file = "{label} PRIORITY 3: < {label} > \{{label}}\n<{label}> = go\n\{ {label} } = up"
+  [phrase] = parse(file) else panic("the file has one phrase")
+  expect [phrase.action] == words.split(label) and phrase.blank_labels == words.split(label)
+  expect phrase.priority == 3 and accepts(file, "go up")
+}
+
+test "punctuation and a percent sign may touch a bracket, and a part may have a comma" {
+  file = "set: <ask> “\{level}%”!\n<ask> = please, set\n\{level} = 5"
+  expect accepts(file, "please set 5%")
+}
+
 test "a bad heading is refused" {
   expect parse(each("lights on", ": on")) fails BadLine { line: 1, problem: :bad_heading }
   expect parse(each("lights on: on", "on rank 2: on")) fails BadLine {
@@ -123,6 +136,14 @@ test "a blank's list has nothing else" {
   expect parse(`{a} = kitchen, hall`) fails BadLine { line: 1, problem: :comma_between_names }
   expect complaint("\{a} = \{b}") == "1: \{b} isn't defined"
   expect complaint("<a> = x\non: \{a}") == "2: \{a} isn't defined"
+}
+
+test "a range has each number from its low end to its high end, and no other" {
+  (low, high) = each((0, 0), (0, 100), (99, 1001), (0, 9999), (9999, 9999))
+  :blank(level) =
+    parse("set: \{level}\n\{level} = {low}..{high}")[0].pattern else panic("it's a blank")
+  expect level.names.size == high - low + 1
+  for number in low..=high { expect level.names.has(["{number}"]) }
 }
 
 test "a range is checked" {

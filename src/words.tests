@@ -3,6 +3,13 @@ test "case, spacing and sentence punctuation don't matter" {
   expect split(" ... ? ").is_empty()
 }
 
+test "each mark that's dropped is dropped only on its side of a word" {
+  for mark in "\"“”„«»¿¡".chars { expect split("{mark}on a{mark}b") == ["on", "a{mark}b"] }
+  for mark in "\"“”„«».,;:!?…".chars { expect split("on{mark} off{mark}{mark}") == ["on", "off"] }
+  for mark in ".,;:!?-'#".chars { expect split("{mark}5") == ["{mark}5"] }
+  expect split("kids' 5-") == ["kids'", "5-"]
+}
+
 test "an accent or an apostrophe may be typed either way" {
   expect split("CAFE\u{301} kid’s") == split("café kid's")
   expect split("café") != split("cafe")
