@@ -1,5 +1,6 @@
 // These tests run the real main on a simulated machine.
 import server/scenarios { CommandResult, run_command, write_file }
+import ./model
 
 const home: Str = embed "../examples/home.phrases"
 
@@ -56,11 +57,12 @@ test "an ambiguous answer lists the outranked readings too" with scenarios {
 
 test "with no words, each line of the input is a request" with scenarios {
   with_tool(() => {
-    expect run_command("match home", input: "sing\u{1b}[2j\n\nset hall to half\n") == printed(3, [
-      "unknown: \"sing\u{fffd}[2j\"",
-      `understood: "set hall to half"`,
-      `  room_level (line 11): set {room = hall} to {level = half}`,
-    ])
+    expect run_command("match home", input: "sing\u{1b}[2j\n\n \t\nset hall to half\n")
+      == printed(3, [
+        "unknown: \"sing\u{fffd}[2j\"",
+        `understood: "set hall to half"`,
+        `  room_level (line 11): set {room = hall} to {level = half}`,
+      ])
     expect run_command("match home", input: "") == CommandResult {}
     expect run_command("match home", input: [0xff]) == refused("a request isn't UTF-8")
   })
@@ -146,5 +148,86 @@ test "check passes once nothing is ambiguous" with scenarios {
 
     write_file("home", "on: lights on")
     expect run_command("check home") == printed(0, ["1 phrase, no collisions"])
+  })
+}
+
+fn expect_answer_as_in(book: model.Book, request: [Text]) {
+  top = book.top_priority(request)
+  var best = List<Text>(), outranked = List<Text>()
+  for phrase in book.phrases {
+    for line in phrase.explanations(request) {
+      if phrase.priority == top {
+        best.push("  {line}")
+      } else {
+        outranked.push("  outranked: {line}")
+      }
+    }
+  }
+
+  result = run_command("match book {request.join(" ")}")
+  lines = result.stdout.lines().map(line => copy line)
+  if book.meanings(request).size > 1 {
+    expect result.exit_code == 1 and lines[0] == "ambiguous: \"{request.join(" ")}\""
+    expect lines[1..].sorted() == (best + outranked).sorted()
+  } else {
+    expect result.exit_code == 0 and lines[0] == "understood: \"{request.join(" ")}\""
+    expect best.has(lines[1]) and lines[2..].sorted() == outranked.sorted()
+  }
+}
+
+test "match prints the model's readings, with each name marked" (seed: u32) with scenarios {
+  book = model.random_book(seed)
+  with_tool(() => {
+    write_file("book", book.file)
+    for phrase in book.phrases {
+      longest =
+        phrase.sayings.max_by(saying => saying.words.size) else panic("a phrase says something")
+      expect_answer_as_in(book, longest.words)
+      expect_answer_as_in(book, phrase.sayings[Int(seed) % phrase.sayings.size].words)
+    }
+  })
+}
+
+// Returns whether the collision is ambiguous.
+fn expect_collision_of(book: model.Book, a: model.Taught, b: model.Taught, lines: [Str]) -> Bool {
+  (label, some(quoted)) = lines[0].cut_text(": ") else panic("a collision begins with its sentence")
+  sentence = quoted.trim_chars("\"").words().map(word => copy word)
+  expect a.explanations(sentence).any(line => lines[1] == "  {line}")
+  expect b.explanations(sentence).any(line => lines[2] == "  {line}")
+
+  top = book.top_priority(sentence)
+  if top == min(a.priority, b.priority) {
+    expect label == "ambiguous" and lines.size == 3
+    return true
+  }
+
+  expect label == "settled" and lines.size == 4
+  expect book.phrases.any(winner => {
+    winner.priority == top
+      and not winner.explanations(sentence).is_empty()
+      and lines[3] == "  {winner.action} (line {winner.line}) has a higher priority"
+  })
+
+  false
+}
+
+test "check prints each of the model's collisions, and counts them" (seed: u32) with scenarios {
+  book = model.random_book(seed)
+  with_tool(() => {
+    write_file("book", book.file)
+    result = run_command("check book")
+    var blocks = result.stdout.split_text("\n\n").list(), total = 0, ambiguous = 0
+    for index, a in book.phrases {
+      for b in book.phrases[index..] {
+        if model.colliding_sentences(a, b).is_empty() { continue }
+        total += 1
+        if expect_collision_of(book, a, b, blocks.remove(0).lines()) { ambiguous += 1 }
+      }
+    }
+
+    noun = if total == 1 { "collision" } else { "collisions" }
+    counts = "{total} {noun}: {ambiguous} ambiguous, {total - ambiguous} settled"
+    expect blocks == ["5 phrases, {if total == 0 { "no collisions" } else { counts }}\n"]
+    expect result.exit_code == if ambiguous > 0 { 1 } else { 0 }
   })
 }

@@ -2,8 +2,9 @@
 // It calls none of the program's code.
 import random { Rng }
 
-// A sentence, and what it fills each blank with, as sorted entries such as "x=a b".
-pub data Saying { words: List<Text>, blanks: List<Text> }
+// A sentence, and what it fills each blank with, as sorted entries such as "x=a b". `marked` is
+// the sentence as it's explained, where a name is one piece, such as "{x = a b}".
+pub data Saying { words: List<Text>, blanks: List<Text>, marked: List<Text> = [] }
 
 pub data Taught { line: Int, action: Text, priority: Int, sayings: List<Saying> }
 pub data Book { file: Text, phrases: List<Taught> }
@@ -23,7 +24,11 @@ pub fn random_words(edit rng: Rng, most: Int) -> List<Text> {
 
 fn followed_by(first: Written, second: Written) -> Written {
   sayings = first.sayings.flat_map(a => second.sayings.map(b => {
-    Saying { words: a.words + b.words, blanks: (a.blanks + b.blanks).sorted() }
+    Saying {
+      words: a.words + b.words,
+      blanks: (a.blanks + b.blanks).sorted(),
+      marked: a.marked + b.marked,
+    }
   }))
 
   Written { text: "{first.text} {second.text}", sayings, labels: first.labels + second.labels }
@@ -61,8 +66,10 @@ fn Author.entry(edit self) -> (Text, List<List<Text>>) {
 fn Author.define_blank(edit self, label: Str) {
   entries = List.filled_by(@rng.between(1, 4), _ => @entry())
   @definitions.push("\{{label}} = {entries.map(entry => entry.0).join(" | ")}")
-  sayings = Set.of(entries.flat_map(entry => entry.1))
-    .map(name => { Saying { words: name, blanks: ["{label}={name.join(" ")}"] } })
+  sayings = Set.of(entries.flat_map(entry => entry.1)).map(name => {
+    said = name.join(" ")
+    Saying { words: name, blanks: ["{label}={said}"], marked: ["\{{label} = {said}}"] }
+  })
 
   @blanks.push(Written { text: "\{{label}}", sayings, labels: [label] })
 }
@@ -74,7 +81,7 @@ fn Author.item(edit self, filled: [Text]) -> Written {
   if not usable.is_empty() and @rng.chance(0.4) { return usable[@rng.below(usable.size)] }
 
   word = random_word(edit @rng)
-  Written { text: word, sayings: [Saying { words: [word], blanks: [] }] }
+  Written { text: word, sayings: [Saying { words: [word], blanks: [], marked: [word] }] }
 }
 
 fn Author.pattern(edit self, depth: Int, filled: [Text]) -> Written {
@@ -127,6 +134,14 @@ pub fn random_book(seed: Int) -> Book {
 pub fn Taught.meanings(self, sentence: [Text]) -> Set<Text> {
   sayings = @sayings.filter(saying => saying.words == sentence)
   Set.of(sayings.map(saying => "{@action} {saying.blanks.join(",")}"))
+}
+
+// What's printed for each way in which the phrase says this sentence.
+pub fn Taught.explanations(self, sentence: [Text]) -> List<Text> {
+  priority = if @priority == 0 { "" } else { ", priority {@priority}" }
+  sayings = @sayings.filter(saying => saying.words == sentence)
+  Set.of(sayings.map(saying => "{@action} (line {@line}{priority}): {saying.marked.join(" ")}"))
+    .keys()
 }
 
 pub fn Book.top_priority(self, sentence: [Text]) -> Int? {

@@ -31,7 +31,8 @@ test "a phrase's paths say just what the model's phrase does" (seed: u32) {
     var graph = WordGraph()
     starts = phrases.parse(book.file).map(phrase => graph.add(phrase.pattern))
     for index, taught in book.phrases {
-      expect Set.of(graph.sayings(starts[index])) == Set.of(taught.sayings)
+      unmarked = taught.sayings.map(saying => Saying { ..saying, marked: [] })
+      expect Set.of(graph.sayings(starts[index])) == Set.of(unmarked)
     }
   }
 }
