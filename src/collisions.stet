@@ -112,10 +112,8 @@ fn compile(book: [Phrase]) -> Compiled {
 
     spec before = graph
     start = graph.add(phrase.pattern)
-    spec added = graph
     labels.push(label_numbers(edit graph, phrase))
     starts.push(start)
-    proof word_graph.stays_spelled(added, graph, phrase.pattern, start, word_graph.end)
     prove every index in 0..done {
       has_phrase(graph, book[index], starts[index], labels[index])
     } by {
@@ -179,6 +177,8 @@ fn collide(book: [Phrase], compiled: Compiled, pair: Pair) -> Collision? {
   while latest.settled_by is some(winner) {
     invariant asks_about(question, book, compiled, pair)
     invariant is_real(book, latest) and is_between(latest, a, b)
+
+    // Only settled sentences have been avoided, so no ambiguous one is shorter than the latest.
     invariant every other: List<Word> {
       if collide_on(a, b, other) and not is_settled(book, a, b, other) {
         latest.sentence.size <= other.size
@@ -227,10 +227,6 @@ pub fn find(book: [Phrase]) -> List<Collision> {
       first > 0 and last.first.line <= book[first - 1].line
     }
 
-    invariant every i in 1..collisions.size {
-      lines_of(collisions[i - 1]) < lines_of(collisions[i])
-    }
-
     spec earlier = collisions
     for second in first..book.size {
       invariant every collision in earlier { collisions.has(collision) }
@@ -238,10 +234,6 @@ pub fn find(book: [Phrase]) -> List<Collision> {
       invariant if collisions.last() is some(last) {
         last.first.line < book[first].line
           or (second > first and lines_of(last) <= (book[first].line, book[second - 1].line))
-      }
-
-      invariant every i in 1..collisions.size {
-        lines_of(collisions[i - 1]) < lines_of(collisions[i])
       }
 
       if collide(book, compiled, Pair { first, second }) is some(found) { collisions.push(found) }

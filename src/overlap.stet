@@ -177,7 +177,6 @@ pub fn shortest(graph: WordGraph, question: Question) -> List<Word>? {
 
   var search = Search { graph }, index: Size = 0
   for done, difference in question.differences {
-    invariant identical(search.graph, graph) and search.is_in_order(0) and search.has_all_skips()
     invariant every i in 0..done { search.has_start(question, question.differences[i]) }
 
     avoided = graph.with_skips(question.avoided)

@@ -235,7 +235,6 @@ fn in_order_of_use(lines: Map<Symbol, Line>) -> List<Symbol> {
     }
   } by {
     if lines.position(used) is some(position) {
-      prove lines.value_at(order[i]).tokens.has(:symbol(used))
       prove uses.has_edge(order[i], u32.wrap(position))
       prove any j in 0..i { order[j] == position }
     }
@@ -285,7 +284,6 @@ pub fn parse(file: Str) -> List<Phrase> {
   definitions = parse_definitions(lines)
   var book = List<Phrase>()
   for done, line in lines {
-    invariant every i in 0..done { has_phrase_of(book, lines[i]) }
     invariant are_in_order(book)
       and every phrase in book { done > 0 and phrase.line <= lines[done - 1].number }
 

@@ -98,7 +98,6 @@ fn WordGraph.connect_start_of_name(
     })
 
     proof words_stay_spelled(before, self, name, done, from, previous)
-    prove @has_edge(previous, name[done], Edge { to: at })
   }
 
   at
@@ -126,7 +125,6 @@ fn WordGraph.connect_names(edit self, blank: Frozen<Blank>, from: NodeId, to: No
     proof last_word_may_join(self, blank, name, from, at, to)
     @add_edge(at, name[name.size - 1], Edge { to, fill })
     proof words_stay_spelled(started, self, name, name.size - 1, from, at)
-    prove @spells_name(blank.label, name, from, to)
     proof names_stay_spelled(before, self, blank.label, from, to)
   }
 }
@@ -141,8 +139,6 @@ fn WordGraph.connect(edit self, pattern: Pattern, from: NodeId, to: NodeId) {
     :word(word) => @add_edge(from, word, Edge { to })
     :blank(blank) => @connect_names(blank, from, to)
     :choice(options) => for done, option in options {
-      invariant @includes(old self) and every i in 0..done { @spells(options[i], from, to) }
-
       spec before = self
       @connect(option, from, to)
       prove every i in 0..done { @spells(options[i], from, to) } by {

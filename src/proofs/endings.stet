@@ -215,10 +215,7 @@ proof fn spans_lead_in_turn(
   require sentence.size <= Size.max_items()
   claim lead_in_turn_up_to(parts, count, sentence, from, last)
 
-  if not 0 < count <= parts.size {
-    prove lead_in_turn(parts, count, sentence, from, from)
-    return
-  }
+  if not 0 < count <= parts.size { return }
 
   prove every at: Size {
     if span_in_turn(parts, count - 1, sentence, from.used, at) {
@@ -249,10 +246,4 @@ pub proof fn each_ending_is_a_match(
   claim any fillings: List<Filling> { matches(pattern, sentence, fillings) }
 
   a_span_leads(pattern, sentence, Progress { used: 0, fillings: [] }, sentence.size)
-  prove every to: Progress {
-    if to.used == sentence.size
-        and leads(pattern, sentence, Progress { used: 0, fillings: [] }, to) {
-      matches(pattern, sentence, to.fillings)
-    }
-  }
 }

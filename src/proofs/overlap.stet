@@ -214,7 +214,6 @@ proof fn walks_reach_the_queue(
     }
   } by {
     next = State { ..state, left: node }
-    prove skips_to(graph, state, next)
     walks_reach_the_queue(
       search,
       question,
@@ -234,7 +233,6 @@ proof fn walks_reach_the_queue(
     }
   } by {
     next = State { ..state, right: node }
-    prove skips_to(graph, state, next)
     walks_reach_the_queue(search, question, index, example, next, used, left, Walk {
       ..right,
       steps: right.steps - 1,
@@ -242,9 +240,7 @@ proof fn walks_reach_the_queue(
   }
 
   if used == sentence.size {
-    prove if left.steps == 0 and right.steps == 0 { state.is_goal() } by {
-      prove graph.may_end(word_graph.end, sentence, used)
-    }
+    prove if left.steps == 0 and right.steps == 0 { state.is_goal() }
 
     return
   }
@@ -274,8 +270,6 @@ proof fn walks_reach_the_queue(
     }
   } by {
     a_step_keeps_the_difference(graph, example, state, used, a, left.filled, b, right.filled)
-    prove search.has_steps(position, sentence[used])
-    prove search.has_step(position, sentence[used], a, b)
     next_left = Walk { filled: filled_after(a, left.filled), steps: left.steps - 1 }
     next_right = Walk { filled: filled_after(b, right.filled), steps: right.steps - 1 }
     prove every next: State {

@@ -478,6 +478,7 @@ pub proof fn each_match_has_a_path(
   require graph.spells(pattern, start, end), matches(pattern, sentence, fillings)
   claim graph.finishes(sentence, fillings, start, 0, 0)
 
+  // The path is built backward, from the empty one at the end.
   finishes_after(graph, Steps { count: 0 }, sentence, fillings, end, sentence.size, fillings.size)
   prove every after: Progress {
     if after.used == sentence.size

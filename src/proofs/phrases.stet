@@ -26,7 +26,6 @@ proof fn an_order_rules_out_loops(lines: [Line], defining: Map<Symbol, Line>, or
     if is_loop(lines, chain) { false }
   } by {
     no_loop_among_first(lines, defining, order, chain, order.size)
-    prove refers_to(lines, chain[chain.size - 1], chain[0])
   }
 }
 
@@ -46,8 +45,6 @@ proof fn no_loop_among_first(
   no_loop_among_first(lines, defining, order, chain, count - 1)
   if chain.find(order[count - 1]) is some(at) {
     next = if at + 1 < chain.size { at + 1 } else { 0 }
-    prove refers_to(lines, chain[at], chain[next])
-    prove refers_to(lines, chain[next], chain[if next + 1 < chain.size { next + 1 } else { 0 }])
     prove defining.has(chain[next])
   }
 }
