@@ -1,5 +1,5 @@
 // Finds the sentences that mean two things. The word graphs only propose a sentence, and the proved
-// matcher has to confirm it before it's reported.
+// matcher has to confirm it before it's reported. That they leave none out is proved.
 import ./meaning { Reading, is_ambiguous, is_best, is_reading, mean_the_same, reads }
 import ./overlap { Difference, Example, Question, answers, next_filling }
 import ./pattern { Filling, has_distinct_labels }
@@ -214,6 +214,7 @@ pub fn find(book: [Phrase]) -> List<Collision> {
     == any request: List<Word> { is_ambiguous(book, request) }
 
   // A pair is reported once, in the book's order.
+  claim every collision in result { collision.first.line <= collision.second.line }
   claim every i in 1..result.size { lines_of(result[i - 1]) < lines_of(result[i]) }
 
   compiled = compile(book)
