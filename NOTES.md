@@ -30,7 +30,7 @@
 - Two phrases that give the same action and the same names agree, wherever the names stand. A blank
   that one fills and the other doesn't is a difference.
 - Words are compared without regard to case, or to how an accent or an apostrophe was typed. Double
-  quotes and `. , ; : ! ? …` after a word are dropped, as are double quotes, `¿` and `¡` before it.
+  quotes, `¿` and `¡` are dropped on either side of a word, and `. , ; : ! ? …` after it.
   `%` is a word by itself. All else counts, so "-5", "05" and "five" aren't "5".
 - The names of actions, parts and blanks have letters, digits, `_` and `-`, and ignore case.
 - A line that begins with `#` is a comment. Further on, a comment's `#` has to stand alone, so

@@ -59,19 +59,40 @@ The exit code is 0 if all is well, 1 if something is ambiguous, 2 for a bad file
 line, and 3 for an unknown request.
 
 ## What's proved, and what's tested
-The proofs start from the phrases as they were read, and the request's words. **Proved:**
+The proofs are about runs that finish. They don't rule out a crash, or running out of time or memory.
+
+**Proved,** from the patterns as they were read and the request's words:
+- `check` finds every pair of phrases that collide, once and in the file's order. If any of the pair's
+  sentences is ambiguous, it gives a shortest of those, and otherwise a shortest of all.
+- `check` exits with 0 just when no request at all would be ambiguous, and otherwise with 1.
 - A request is recognized just when a phrase matches it.
 - A request is understood only if each of its other meanings has a lower priority. It's called
-  ambiguous only if two different meanings share the top priority.
+  ambiguous just when two different meanings share the top priority.
+- An answer has a line for every outranked reading, and an ambiguous one for every tied reading too.
+  A collision has a line for both of its readings, and if it's settled, its last line names a phrase
+  with the top priority for that sentence.
 - A blank is only filled with a whole name from its list, whose words were said together.
+- After several requests, the exit code is the highest of theirs.
+
+**Proved of reading a file,** from its lines as they were split into words, brackets and symbols:
+- A file is rejected if a part or a blank refers to itself, directly or through others. This relies
+  on the claims of Stet's graph library.
+- If a file is accepted, none of its phrases is dropped, or given another action or priority. None
+  matches silence, and no sentence fills one of its blanks twice.
 
 **Checked on every run,** by the proved matcher: each reported collision matches both of its phrases,
 with different meanings, and is called settled just when a priority outranks one of them. If the
-search proposed a false collision, the program would stop and not print it.
+search proposed a false collision, the program would stop and not print it. That it never has to stop
+is only tested.
 
-**Only tested:** that no collision is missed and that its sentence is a shortest one, against a model
-that lists every sentence of random files. Reading the file, rejecting a pattern that refers to
-itself, splitting text into words and printing the answers are only tested too.
+**Only tested:**
+- Splitting text into words and lines, and turning brackets, parts, ranges and lists into patterns.
+- That a good file is accepted, and what's said of a bad one, including which loop is shown.
+- The text that explains a reading, that each answer's lines get printed, the summary's counts, and
+  which exit code a single request gets.
+
+Besides examples, the tests compare the word graphs, the answers and the printed text with a model
+that lists every sentence of small random files.
 
 ## Size
 `check` compares every pair of phrases. When they all begin alike and have two blanks of 100 names,
