@@ -61,6 +61,14 @@ test "brackets have to pair up, around whole words" {
   ) fails BadLine { line: 1, problem: :bracket_inside_word }
 }
 
+test "punctuation can't join a bracket to a word" {
+  pattern = each(`at {hour}:{minute}`, `at (7 | 8):30`, `dim to .{hour}`, `[please],turn on`)
+  expect parse("go: {pattern}\n\{hour} = 1..9\n\{minute} = 10..59") fails BadLine {
+    line: 1,
+    problem: :bracket_inside_word,
+  }
+}
+
 test "a phrase needs words" {
   expect parse(
     each("on:", "on: ?", "on: a ()", "on: a []", "on: a (b |)", "on: | a")
