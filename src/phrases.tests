@@ -69,6 +69,20 @@ test "punctuation can't join a bracket to a word" {
   }
 }
 
+test "a pattern is accepted just when its brackets are around whole words of its sentence" {
+  pieces = ["7", ":", "\"", "%", " ", "(x)", "[x]", `{x}`, "<x>"]
+  chosen = List.filled_by(4, _ => pieces[each(0..pieces.size)])
+  file = "go: go {chosen.join("")}\n\{x} = x\n<x> = x"
+  sentence = "go {chosen.map(piece => if piece.has('x') { "x" } else { piece }).join("")}"
+  if words.split(sentence).count(word => word == "x") < chosen.count(piece => piece.has('x')) {
+    expect parse(file) fails BadLine { line: 1, problem: :bracket_inside_word }
+  } else if chosen.count(piece => piece == `{x}`) > 1 {
+    expect parse(file) fails BadLine { line: 1, problem: :filled_twice("x") }
+  } else {
+    expect accepts(file, sentence)
+  }
+}
+
 test "a phrase needs words" {
   expect parse(
     each("on:", "on: ?", "on: a ()", "on: a []", "on: a (b |)", "on: | a")
