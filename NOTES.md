@@ -37,7 +37,7 @@
   "lamp #2" can be a name.
 - A file is refused as a whole, with the line of one mistake, even if that's in an unused definition.
   Mistakes include a phrase whose every word is optional, an empty alternative, brackets inside a word
-  (`light[s]`), a range outside a blank's list, and ", " inside that list.
+  (`light[s]`, `{hour}:{minute}`), a range outside a blank's list, and ", " inside that list.
 - On standard input, blank lines are skipped, a line that isn't UTF-8 ends the run, and the exit code
   is otherwise the highest of the requests' codes.
 - Control characters are printed as U+FFFD.

@@ -63,17 +63,15 @@ fn parse_phrase_heading(text: Str) -> Heading {
   }
 }
 
-// "light[s]" looks like one word, but would be read as two.
+// "light[s]" and "{hour}:{minute}" each look like one word, but would be read as two.
 fn has_bracket_inside_word(text: Str) -> Bool {
-  var previous: Char = ' '
-  for c in text.chars {
-    ends_word = is_closer(previous) or not (is_mark(previous) or words.is_boundary(previous))
-    starts_word = is_opener(c) or not (is_mark(c) or words.is_boundary(c))
-    if ends_word and starts_word and (is_closer(previous) or is_opener(c)) { return true }
-    previous = c
-  }
-
-  false
+  unicode.split_where(text, c => words.is_gap(c) or c == '|').any(piece => {
+    (_, rest) =
+      unicode.split_prefix_where(piece, c => is_opener(c) or words.is_opening_punctuation(c))
+    (word, _) =
+      unicode.split_suffix_where(rest, c => is_closer(c) or words.is_closing_punctuation(c))
+    word.chars.any(is_mark)
+  })
 }
 
 fn parse_range_end(digits: Str) -> RangeEnd? { RangeEnd.of(try digits.parse_digits(10)) }

@@ -5,14 +5,16 @@ import unicode
 pub type Word = Text
 
 // Other punctuation is part of a word, so that "-5" and ".5" are never taken for "5".
-fn is_opening_punctuation(c: Char) -> Bool { c is '"' | '“' | '”' | '„' | '«' | '»' | '¿' | '¡' }
+pub fn is_opening_punctuation(c: Char) -> Bool {
+  c is '"' | '“' | '”' | '„' | '«' | '»' | '¿' | '¡'
+}
 
-fn is_closing_punctuation(c: Char) -> Bool {
+pub fn is_closing_punctuation(c: Char) -> Bool {
   c is '.' | ',' | ';' | ':' | '!' | '?' | '…' or is_opening_punctuation(c)
 }
 
-// Can this character stand next to a word without being part of it?
-pub fn is_boundary(c: Char) -> Bool { c.is_space() or c == '%' or is_closing_punctuation(c) }
+// Does this character end a word, whatever comes after it?
+pub fn is_gap(c: Char) -> Bool { c.is_space() or c == '%' }
 
 fn without_punctuation(word: Str) -> Str {
   (_, rest) = unicode.split_prefix_where(word, is_opening_punctuation)
