@@ -176,6 +176,11 @@ test "a range is checked" {
   expect parse("dim: dim to 0..100") fails BadLine { line: 1, problem: :misplaced_range }
 }
 
+test "a range that would be read as something else is refused" {
+  range = each("0.. 100", "0 ... 100", "0…100", "5..", "00..59", "0..05")
+  expect parse("\{a} = off | {range}") fails BadLine { line: 1, problem: :bad_range }
+}
+
 test "a blank that refers to itself is rejected" {
   expect complaint(`{a} = x | {a}`) == `1: {a} refers to itself: {a} -> {a}`
   expect complaint("\{a} = \{b}\n\{b} = x | \{a}") == `1: {a} refers to itself: {a} -> {b} -> {a}`
