@@ -181,6 +181,18 @@ test "a range that would be read as something else is refused" {
   expect parse("\{a} = off | {range}") fails BadLine { line: 1, problem: :bad_range }
 }
 
+test "however a range is typed, it's refused or has both its ends as they were written" {
+  (low, high) = (each("0", "5", "00", "05"), each("9", "09", "10"))
+  dots = each("", " ", "\u{a0}") + each("..", "...", "....", "…", ". .") + each("", " ", "\t")
+  file = "set: set \{level}\n\{level} = {low}{dots}{high}"
+  _ = parse(file) catch bad {
+    expect bad == BadLine { line: 2, problem: :bad_range }
+    return
+  }
+
+  expect accepts(file, "set {low}") and accepts(file, "set {high}")
+}
+
 test "a blank that refers to itself is rejected" {
   expect complaint(`{a} = x | {a}`) == `1: {a} refers to itself: {a} -> {a}`
   expect complaint("\{a} = \{b}\n\{b} = x | \{a}") == `1: {a} refers to itself: {a} -> {b} -> {a}`
