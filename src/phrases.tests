@@ -193,6 +193,11 @@ test "however a range is typed, it's refused or has both its ends as they were w
   expect accepts(file, "set {low}") and accepts(file, "set {high}")
 }
 
+test "dots that aren't a range are only punctuation" {
+  file = "go: 3... 2... \{song}\n\{song} = oops... again | 1.5 | no. 5. | 7..9."
+  expect accepts(file, "3 2 {each("oops again", "1.5", "no 5", "8")}")
+}
+
 test "a blank that refers to itself is rejected" {
   expect complaint(`{a} = x | {a}`) == `1: {a} refers to itself: {a} -> {a}`
   expect complaint("\{a} = \{b}\n\{b} = x | \{a}") == `1: {a} refers to itself: {a} -> {b} -> {a}`

@@ -37,7 +37,8 @@ pub fn Problem.message(self) -> Text {
     :refers_to_itself(cycle) => "{cycle[0]} refers to itself: {cycle.join(" -> ")} -> {cycle[0]}"
     :bad_name => "between its bars, a blank lists plain words, a range or another blank"
     :comma_between_names => "put `|` between a blank's names, not a comma"
-    :bad_range => "a range is written like 0..100, low end first, with numbers from 0 to 9999"
+    :bad_range =>
+      "a range is written like 0..100: low end first, up to 9999, with no spaces or leading zeros"
     :misplaced_range => "a range can only be in a blank's list, as in `\{level} = 0..100`"
     :filled_twice(label) =>
       "\{{label}} could be filled twice: define `\{other} = \{{label}}` for one"

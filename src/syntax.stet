@@ -74,7 +74,11 @@ fn has_bracket_inside_word(text: Str) -> Bool {
   })
 }
 
-fn parse_range_end(digits: Str) -> RangeEnd? { RangeEnd.of(try digits.parse_digits(10)) }
+// A range's names have no leading zeros, so "00..59" would have neither "00" nor "05".
+fn parse_range_end(digits: Str) -> RangeEnd? {
+  number = try digits.parse_digits(10)
+  if digits == "{number}" { RangeEnd.of(number) } else { none }
+}
 
 fn parse_word(word: Word) -> Token {
   (first, some(last)) = word.cut_text("..") else return :word(word)
@@ -111,15 +115,26 @@ fn parse_heading(edit input: scan.Scanner) -> Heading {
   parse_phrase_heading(text)
 }
 
+// Are there dots after a number that no word keeps? "0.. 100" would pass for a name of two words.
+fn has_broken_range(entry: Str) -> Bool {
+  unspaced = entry.replace(" ", "").replace("…", "...")
+  "0123456789".chars.any(digit => unspaced.contains("{digit}.."))
+    and not words.split(entry).any(word => word.contains(".."))
+}
+
+// Finds the mistakes in a blank's list that can't be seen once its punctuation has been dropped.
+fn check_list(text: Str) {
+  // The comma would pass for punctuation, and "kitchen, hall" for one name of two words.
+  if text.contains(", ") { fail Problem.comma_between_names }
+  for entry in text.split('|') {
+    if has_broken_range(entry) { fail Problem.bad_range }
+  }
+}
+
 fn parse_line(number: Int, text: Str) -> Line {
   var input = scan.new(text)
   heading = parse_heading(edit input)
-
-  // The comma would pass for punctuation, and "kitchen, hall" for one name of two words.
-  if heading is :definition(:blank(_)) and input.rest.contains(", ") {
-    fail Problem.comma_between_names
-  }
-
+  if heading is :definition(:blank(_)) { check_list(input.rest) }
   Line { number, heading, tokens: parse_tokens(input.rest) }
 }
 
