@@ -160,6 +160,11 @@ test "a blank's list has nothing else" {
   expect complaint("<a> = x\non: \{a}") == "2: \{a} isn't defined"
 }
 
+test "names can't be listed with commas or semicolons" {
+  list = each("kitchen,hall", "kitchen; hall", `"kitchen," "hall"`, "kitchen |,hall", "1;2")
+  expect parse("\{a} = {list}") fails BadLine { line: 1, problem: :comma_between_names }
+}
+
 test "a range has each number from its low end to its high end, and no other" {
   (low, high) = each((0, 0), (0, 100), (99, 1001), (0, 9999), (9999, 9999))
   :blank(level) =
