@@ -165,6 +165,19 @@ test "names can't be listed with commas or semicolons" {
   expect parse("\{a} = {list}") fails BadLine { line: 1, problem: :comma_between_names }
 }
 
+test "however two names are set apart, the file is refused or has each of them" {
+  (first, second) = (each("hall", "room 1"), each("den", "back 2"))
+  between =
+    each("", " ", "\"") + each(",", ";", "|") + each("", " ", "\"", "|", " |", ",", "\u{a0}")
+  file = "go: go \{room}\n\{room} = {first}{between}{second}"
+  _ = parse(file) catch bad {
+    expect bad is BadLine { line: 2, problem: :comma_between_names | :no_words }
+    return
+  }
+
+  expect accepts(file, "go {first}") and accepts(file, "go {second}")
+}
+
 test "a range has each number from its low end to its high end, and no other" {
   (low, high) = each((0, 0), (0, 100), (99, 1001), (0, 9999), (9999, 9999))
   :blank(level) =
