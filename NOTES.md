@@ -37,7 +37,9 @@
   "lamp #2" can be a name.
 - A file is refused as a whole, with the line of one mistake, even if that's in an unused definition.
   Mistakes include a phrase whose every word is optional, an empty alternative, brackets inside a word
-  (`light[s]`, `{hour}:{minute}`), a range outside a blank's list, and ", " inside that list.
+  (`light[s]`, `{hour}:{minute}`), and a range outside a blank's list.
+- Only `|` sets a blank's names apart, so a comma or a semicolon inside a name is refused. The
+  exception is a single comma between digits, so `1,000` and `1,2` are each one name.
 - In a blank's list, two or more dots or `…` after a number have to be a range, written like `0..100`,
   with no spaces or leading zeros. For minutes, list `00 | 01 | …` and then `10..59`.
 - On standard input, blank lines are skipped, a line that isn't UTF-8 ends the run, and the exit code

@@ -178,6 +178,12 @@ test "however two names are set apart, the file is refused or has each of them" 
   expect accepts(file, "go {first}") and accepts(file, "go {second}")
 }
 
+test "a name may have one comma inside a number, and any punctuation at its end" {
+  file = "go: go \{a}\n\{a} = 1,000 | 20,5 degrees, | hall;"
+  expect accepts(file, "go {each("1,000", "20,5 degrees", "hall")}")
+  expect parse(`{a} = 10,20,30`) fails BadLine { line: 1, problem: :comma_between_names }
+}
+
 test "a range has each number from its low end to its high end, and no other" {
   (low, high) = each((0, 0), (0, 100), (99, 1001), (0, 9999), (9999, 9999))
   :blank(level) =

@@ -36,7 +36,7 @@ pub fn Problem.message(self) -> Text {
     :defined_twice(symbol, first_line) => "{symbol} is already defined on line {first_line}"
     :refers_to_itself(cycle) => "{cycle[0]} refers to itself: {cycle.join(" -> ")} -> {cycle[0]}"
     :bad_name => "between its bars, a blank lists plain words, a range or another blank"
-    :comma_between_names => "put `|` between a blank's names, not a comma"
+    :comma_between_names => "put `|` between a blank's names, not a comma or a semicolon"
     :bad_range =>
       "a range is written like 0..100: low end first, up to 9999, with no spaces or leading zeros"
     :misplaced_range => "a range can only be in a blank's list, as in `\{level} = 0..100`"

@@ -115,6 +115,16 @@ fn parse_heading(edit input: scan.Scanner) -> Heading {
   parse_phrase_heading(text)
 }
 
+// "kitchen, hall" would pass for one name. A name may have one comma, in a number such as "1,000".
+fn has_comma_between_names(entry: Str) -> Bool {
+  (name, _) = unicode.split_suffix_where(entry, c => c == ' ' or words.is_closing_punctuation(c))
+  name.has(';') or match name.split_text(",") {
+    [_] => false
+    [left, right] => not (left.bytes.last() is some('0'..='9') and right.get(0) is some('0'..='9'))
+    else => true
+  }
+}
+
 // Are there dots after a number that no word keeps? "0.. 100" would pass for a name of two words.
 fn has_broken_range(entry: Str) -> Bool {
   unspaced = entry.replace(" ", "").replace("…", "...")
@@ -124,9 +134,8 @@ fn has_broken_range(entry: Str) -> Bool {
 
 // Finds the mistakes in a blank's list that can't be seen once its punctuation has been dropped.
 fn check_list(text: Str) {
-  // The comma would pass for punctuation, and "kitchen, hall" for one name of two words.
-  if text.contains(", ") { fail Problem.comma_between_names }
   for entry in text.split('|') {
+    if has_comma_between_names(entry) { fail Problem.comma_between_names }
     if has_broken_range(entry) { fail Problem.bad_range }
   }
 }
