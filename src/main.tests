@@ -140,6 +140,13 @@ test "a settled collision names the phrase that wins, even if that's a third one
   })
 }
 
+test "a file whose lines end with CR alone is checked like any other" with scenarios {
+  with_tool(() => {
+    write_file("old", home.replace("\n", "\r"))
+    expect run_command("check old") == run_command("check home")
+  })
+}
+
 test "check passes once nothing is ambiguous" with scenarios {
   with_tool(() => {
     write_file("home", home.replace("dim_lamp:", "dim_lamp priority 1:"))
