@@ -1,3 +1,5 @@
+import random
+import ./model
 import ./words
 
 // Does the file's first phrase match the sentence?
@@ -16,6 +18,14 @@ test "a phrase has a line, an action and a priority" {
     == [(3, "lights_on", 0), (4, "night", -2)]
   expect phrases[1].pattern == :word("sleep")
   expect parse("").is_empty()
+}
+
+test "a file says the same, on the same lines, however each of them ends" (seed: u32) {
+  endings = ["\n", "\r\n", "\r", "\u{b}", "\u{85}", "\u{2028}", "\u{2029}"]
+  lines = "# Mine\n \n{model.random_book(seed).file}".lines().map(line => copy line)
+  var rng = random.new(seed)
+  mixed = lines.map(line => line + endings[rng.below(endings.size)]).join("")
+  expect parse(mixed) == parse(lines.join("\n"))
 }
 
 test "optional words and alternatives nest" {
