@@ -33,6 +33,8 @@
   quotes, `¿` and `¡` are dropped on either side of a word, and `. , ; : ! ? …` after it.
   `%` is a word by itself. All else counts, so "-5", "05" and "five" aren't "5".
 - The names of actions, parts and blanks have letters, digits, `_` and `-`, and ignore case.
+- A file's lines end with LF, CR LF, CR, a vertical tab, U+0085, U+2028 or U+2029. On standard input,
+  only LF or CR LF ends a request.
 - A line that begins with `#` is a comment. Further on, a comment's `#` has to stand alone, so
   "lamp #2" can be a name.
 - A file is refused as a whole, with the line of one mistake, even if that's in an unused definition.

@@ -20,11 +20,12 @@ test "a phrase has a line, an action and a priority" {
   expect parse("").is_empty()
 }
 
+const line_endings: List<Text> = ["\r\n", "\n", "\r", "\u{b}", "\u{85}", "\u{2028}", "\u{2029}"]
+
 test "a file says the same, on the same lines, however each of them ends" (seed: u32) {
-  endings = ["\n", "\r\n", "\r", "\u{b}", "\u{85}", "\u{2028}", "\u{2029}"]
   lines = "# Mine\n \n{model.random_book(seed).file}".lines().map(line => copy line)
   var rng = random.new(seed)
-  mixed = lines.map(line => line + endings[rng.below(endings.size)]).join("")
+  mixed = lines.map(line => line + line_endings[rng.below(line_endings.size)]).join("")
   expect parse(mixed) == parse(lines.join("\n"))
 }
 
@@ -253,7 +254,9 @@ const example: Str = embed "../examples/home.phrases"
 test "a damaged file is either read or refused at one of its lines" (position: u16, text: Text) {
   at = Int(position) % example.size
   file = example[..at] + text + example[at + 1..]
+  var with_lf = copy file
+  for ending in line_endings { with_lf = with_lf.replace(ending, "\n") }
   _ = parse(file) catch bad {
-    expect 1 <= bad.line <= file.lines().size and not bad.problem.message().is_empty()
+    expect 1 <= bad.line <= with_lf.lines().size and not bad.problem.message().is_empty()
   }
 }

@@ -154,6 +154,15 @@ fn without_comment(line: Str) -> Text {
   parts[..parts.find("#") else parts.size].join(" ")
 }
 
+// Editors end a line at these too. If one were taken for a space, it would hide the next line.
+fn is_other_line_break(c: Char) -> Bool { c is '\r' | '\u{b}' | '\u{85}' | '\u{2028}' | '\u{2029}' }
+
+fn split_lines(file: Str) -> List<Str> {
+  file.trim_prefix("\u{feff}")
+    .lines()
+    .flat_map(line => unicode.split_where(line, is_other_line_break))
+}
+
 // Leaves out the lines that are blank, or have only a comment.
 pub fn parse_lines(file: Str) -> List<Line> {
   claim if succeeds {
@@ -163,7 +172,7 @@ pub fn parse_lines(file: Str) -> List<Line> {
   }
 
   var lines = List<Line>()
-  for index, line in file.trim_prefix("\u{feff}").lines() {
+  for index, line in split_lines(file) {
     text = without_comment(line)
     if text.is_empty() { continue }
     lines.push(parse_line(index + 1, text) catch problem {
