@@ -15,6 +15,15 @@ test "an accent or an apostrophe may be typed either way" {
   expect split("café") != split("cafe")
 }
 
+test "each way to type an apostrophe gives the same word" {
+  mark = each("‘", "’", "ʼ", "´", "`", "＇")
+  expect split("rock {mark}n{mark} roll kid{mark}s") == ["rock", "'n'", "roll", "kid's"]
+}
+
+test "a Greek question mark is dropped, like the semicolon that it's printed as" {
+  expect split("on\u{37e}") == ["on"]
+}
+
 test "a number keeps its sign and its point, but not its percent sign" {
   expect split("-5 .5 1.5 5. 50%") == ["-5", ".5", "1.5", "5", "50", "%"]
 }
