@@ -31,3 +31,13 @@ test "a number keeps its sign and its point, but not its percent sign" {
 test "a sentence that's printed can be typed back in" (text: Text) {
   expect split(split(text).join(" ")) == split(text)
 }
+
+test "any character gives the same words in each of its forms, and as it's printed" {
+  for code in 0..0x20000 {
+    c = Char.of(u32(code)) else continue
+    text = "{c}a{c}b{c}"
+    found = split(text)
+    expect split(unicode.nfd(text)) == found and split(unicode.fold_full(text)) == found
+    expect split(found.join(" ")) == found
+  }
+}
