@@ -29,9 +29,10 @@
 - A priority is any whole number that fits in 64 bits, so a negative one makes a fallback.
 - Two phrases that give the same action and the same names agree, wherever the names stand. A blank
   that one fills and the other doesn't is a difference.
-- Words are compared without regard to case, or to how an accent or an apostrophe was typed. Double
-  quotes, `¿` and `¡` are dropped on either side of a word, and `. , ; : ! ? …` after it.
-  `%` is a word by itself. All else counts, so "-5", "05" and "five" aren't "5".
+- Words are compared without regard to case, or to how an accent or an apostrophe was typed
+  (``' ’ ‘ ʼ ´ ` ＇``). Double quotes, `¿` and `¡` are dropped on either side of a word, and
+  `. , ; : ! ? …` after it. `%` is a word by itself. All else counts, so "-5", "05" and "five"
+  aren't "5".
 - The names of actions, parts and blanks have letters, digits, `_` and `-`, and ignore case.
 - A file's lines end with LF, CR LF, CR, a vertical tab, U+0085, U+2028 or U+2029. On standard input,
   only LF or CR LF ends a request.

@@ -21,10 +21,15 @@ fn without_punctuation(word: Str) -> Str {
   unicode.split_suffix_where(rest, is_closing_punctuation).0
 }
 
+// Keyboards and editors give any of these for an apostrophe.
+fn is_apostrophe(c: Char) -> Bool { c is '’' | '‘' | 'ʼ' | '´' | '`' | '＇' }
+
 // A percent sign is a word by itself, so that a blank can take the number in "50%".
 pub fn split(text: Str) -> List<Word> {
-  spaced = text.replace("’", "'").replace("%", " % ")
+  // This comes first, since it turns some characters into punctuation or apostrophes.
+  folded = unicode.name_key(text)
+  spaced = unicode.split_where(folded, is_apostrophe).join("'").replace("%", " % ")
   unicode.words(spaced)
-    .map(word => unicode.name_key(without_punctuation(word)))
+    .map(word => copy without_punctuation(word))
     .filter(word => not word.is_empty())
 }
