@@ -4,7 +4,7 @@ import io
 import printf
 import system
 import ./collisions
-import ./meaning { is_ambiguous }
+import ./meaning { Reading, is_ambiguous, is_reading }
 import ./phrases { Phrase, are_in_order }
 import ./problem { BadLine }
 import ./report
@@ -53,6 +53,12 @@ fn check(book: [Phrase]) -> u8 {
 }
 
 fn match_request(book: [Phrase], text: Str) -> u8 {
+  // A script can tell from the exit code whether the request is safe to act on.
+  claim if words.split(text) returns said {
+    is_known = any reading: Reading { is_reading(book, said, reading) }
+    result == if is_ambiguous(book, said) { 1 } else if is_known { 0 } else { 3 }
+  }
+
   request = words.split(text)
   verdict = meaning.interpret(book, request)
   print(report.of_request(request, verdict))
