@@ -158,6 +158,11 @@ test "check passes once nothing is ambiguous" with scenarios {
   })
 }
 
+test "the summary's counts have commas" {
+  expect report.summary(1000, 1200, 34_000)
+    == "1,000 phrases, 35,200 collisions: 1,200 ambiguous, 34,000 settled"
+}
+
 fn expect_answer_as_in(book: model.Book, request: [Text]) {
   top = book.top_priority(request)
   var best = List<Text>(), outranked = List<Text>()
