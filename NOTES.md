@@ -9,6 +9,18 @@
   make the check fail.
 - **May a blank take any words at all?** The spec calls the patterns finite, so we say no. Each blank
   has a list of names.
+- **Should a pair be called settled when its sentence is still ambiguous?** If `b` and `c` tie above
+  `a`, we call the pair of `a` and `b` settled, and only that of `b` and `c` ambiguous. The check
+  fails either way. We could mark all three pairs.
+- **May a blank be part of a word,** as in `{hour}:{minute}`, **or a range have leading zeros,** as in
+  `00..59`? We refuse both, so a time such as "7:30" has to be listed as a name.
+- **Should more spellings count as the same word?** We keep invisible characters, such as a pasted
+  zero-width space, and the punctuation of other scripts (`。`, `।`, `؟`). Turkish "Işık" isn't "ışık".
+  Phrases that differ only in these ways aren't reported as colliding.
+- **Is `#note` after a phrase a comment?** We take it for a word, for the sake of "lamp #2", so that
+  phrase quietly needs "#note" to be said. We could refuse a `#` that a letter follows.
+- **Should a file's size be limited?** The spec gives no limits, so we set none, and a contrived file
+  can use up the memory or the stack. README.md has the sizes.
 
 ## Rules that must always hold
 1. Every collision that I'm shown really matches both of its phrases.
@@ -21,10 +33,8 @@
 
 ## Other rules
 - A shortest sentence is one with the fewest words. Which of several is shown isn't promised.
-- A pair of phrases is reported once, in the file's order. If any of its sentences is ambiguous, the
-  shortest of those is shown, even if a third phrase settles a shorter one.
-- "Settled" is about that pair. If the phrases that outrank it tie with each other, they're reported
-  as an ambiguous pair of their own.
+- A pair of phrases is reported once, in the file's order. A sentence that no priority settles is
+  shown if the pair has one, even if a third phrase settles a shorter one.
 - A longer name, or a phrase with fewer blanks, never wins by itself. Only a priority does.
 - A priority is any whole number that fits in 64 bits, so a negative one makes a fallback.
 - Two phrases that give the same action and the same names agree, wherever the names stand. A blank

@@ -29,7 +29,8 @@ This is from [examples/home.phrases](examples/home.phrases):
 | `# …` | a comment |
 
 Definitions may come in any order, but none may refer to itself. A sentence fills each blank at most
-once, so for a second room, define `{other_room} = {room}`. Case and sentence punctuation are ignored.
+once, so for a second room, define `{other_room} = {room}`. Brackets go around whole words. Case,
+double quotes and a word's closing `. , ; : ! ? …` are ignored.
 
 ## Finding collisions
 `check` prints a shortest sentence for each pair of phrases that collide. They collide if a sentence
@@ -47,6 +48,9 @@ gives two different actions, or one action with its blanks filled in two ways.
 
     6 phrases, 2 collisions: 1 ambiguous, 1 settled
 
+"Settled" is only about that pair. If the phrases that outrank it tie with each other, the sentence is
+still ambiguous, and those phrases are reported as a pair of their own.
+
 ## Matching requests
 `match` says whether a request is understood, ambiguous or unknown. Given no words, it answers each
 line of standard input.
@@ -62,8 +66,8 @@ line, and 3 for an unknown request.
 The proofs are about runs that finish. They don't rule out a crash, or running out of time or memory.
 
 **Proved,** from the patterns as they were read and the request's words:
-- `check` finds every pair of phrases that collide, once and in the file's order. If any of the pair's
-  sentences is ambiguous, it gives a shortest of those, and otherwise a shortest of all.
+- `check` finds every pair of phrases that collide, once and in the file's order. It gives a shortest
+  sentence on which neither phrase is outranked, or if there's none, a shortest of all.
 - `check` exits with 0 just when no request at all would be ambiguous, and otherwise with 1.
 - A request is recognized just when a phrase matches it.
 - A request is understood only if each of its other meanings has a lower priority. It's called
@@ -72,7 +76,8 @@ The proofs are about runs that finish. They don't rule out a crash, or running o
   A collision has a line for both of its readings, and if it's settled, its last line names a phrase
   with the top priority for that sentence.
 - A blank is only filled with a whole name from its list, whose words were said together.
-- After several requests, the exit code is the highest of theirs.
+- A request's exit code is 0 just when it's understood, 1 when it's ambiguous and 3 when it's unknown.
+  After several requests, the exit code is the highest of theirs.
 
 **Proved of reading a file,** from its lines as they were split into words, brackets and symbols:
 - A file is rejected if a part or a blank refers to itself, directly or through others. This relies
@@ -88,14 +93,17 @@ is only tested.
 **Only tested:**
 - Splitting text into words and lines, and turning brackets, parts, ranges and lists into patterns.
 - That a good file is accepted, and what's said of a bad one, including which loop is shown.
-- The text that explains a reading, that each answer's lines get printed, the summary's counts, and
-  which exit code a single request gets.
+- An answer's first line, the text that explains a reading, and the summary's counts.
+- That each line of input is answered, and that the answers and the exit code reach the terminal.
 
 Besides examples, the tests compare the word graphs, the answers and the printed text with a model
 that lists every sentence of small random files.
 
 ## Size
 `check` compares every pair of phrases. When they all begin alike and have two blanks of 100 names,
-300 phrases take about 2 seconds, and 1,000 about 17. Parts are written out wherever they're used, so
-parts that double each other dozens of times use up the memory, and brackets that are nested tens of
-thousands deep use up the stack.
+300 phrases take about 2 seconds, and 1,000 about 17. Long lists cost more: 300 phrases that share a
+range of 4,500 numbers take about 20 seconds, and two phrases of one action that swap two blanks of
+10,000 numbers take about 7.
+
+Parts are written out wherever they're used, so 22 parts that each double the next take over 1 GB.
+Brackets that are nested 100,000 deep can use up the stack, which stops the program with code 101.
