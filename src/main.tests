@@ -147,6 +147,50 @@ test "a file whose lines end with CR alone is checked like any other" with scena
   })
 }
 
+const comment_advice =
+  "write a comment as ` # note`, with both spaces: any other `#` needs a digit, as in `lamp #2`"
+
+test "a note whose # doesn't stand alone is refused, and not taken for words" with scenarios {
+  with_tool(() => {
+    write_file(
+      "hall",
+      [
+        `{room} = kitchen | hall #upstairs`,
+        `room_on: turn on the {room} light`,
+        `lamp_on: turn on the hall light`,
+      ].join("\n"),
+    )
+    expect run_command("check hall") == refused("hall:1: {comment_advice}")
+
+    write_file("bed", "#evening\nall_off: lights off\nsleep: lights off ## bedtime\n")
+    expect run_command("check bed") == refused("bed:3: {comment_advice}")
+
+    write_file("unused", "all_off: lights off\n<unused> = good night# bedtime\n")
+    expect run_command("match unused lights off") == refused("unused:2: {comment_advice}")
+  })
+}
+
+test "a # may be before a digit, in a comment or in a request" with scenarios {
+  with_tool(() => {
+    write_file(
+      "lamps",
+      [
+        `#lamps ## all of them`,
+        `{lamp} = lamp #2 | lamp#3 # by the #bed, see c#`,
+        `lamp_on: turn on {lamp} #`,
+      ].join("\n"),
+    )
+    input = "turn on lamp #2\nturn on lamp#3\nturn on lamp #2 #now\n"
+    expect run_command("match lamps", input: input) == printed(3, [
+      `understood: "turn on lamp #2"`,
+      `  lamp_on (line 3): turn on {lamp = lamp #2}`,
+      `understood: "turn on lamp#3"`,
+      `  lamp_on (line 3): turn on {lamp = lamp#3}`,
+      `unknown: "turn on lamp #2 #now"`,
+    ])
+  })
+}
+
 test "check passes once nothing is ambiguous" with scenarios {
   with_tool(() => {
     write_file("home", home.replace("dim_lamp:", "dim_lamp priority 1:"))
