@@ -12,6 +12,12 @@ fn complaint(file: Str) -> Text {
   "accepted"
 }
 
+type Outcome = accepted(List<Phrase>) | refused(BadLine)
+
+fn outcome(file: Str) -> Outcome {
+  :accepted(parse(file) catch bad { return :refused(bad) })
+}
+
 test "a phrase has a line, an action and a priority" {
   phrases = parse("\u{feff}#Mine\r\n\r\nLights_On: on\r\nnight priority -2 : sleep # at ten\n")
   expect phrases.map(phrase => (phrase.line, phrase.action, phrase.priority))
@@ -27,6 +33,40 @@ test "a file says the same, on the same lines, however each of them ends" (seed:
   var rng = random.new(seed)
   mixed = lines.map(line => line + line_endings[rng.below(line_endings.size)]).join("")
   expect parse(mixed) == parse(lines.join("\n"))
+}
+
+// A plain model of comments, which goes by characters where the program goes by words.
+fn before_comment(line: Str) -> Text {
+  chars = line.char_list()
+  var kept = ""
+  for at, c in chars {
+    if c == '#' {
+      if kept.is_blank() { break }
+      if chars[at - 1].is_space() and (at + 1 == chars.size or chars[at + 1].is_space()) { break }
+    }
+
+    kept.push_char(c)
+  }
+
+  kept
+}
+
+test "wherever a # stands, it's in a comment, before a digit, or refused at its line" {
+  line = each("go priority 1: [a] <b>", `{c} = d | 1..2`, "<e> = (f|g)", "")
+  hash = each("#", " #", "\u{a0}#", "#2#", "# #")
+  for after in ["", " ", "\t", "#", "0", "9", "/", ":", "x", "٢", "²", " 2"] {
+    for at in 0..=line.size {
+      marked = line[..at] + hash + after + line[at..]
+      kept = before_comment(marked)
+      file = "<b> = b\n{marked}"
+      if kept.split('#').list()[1..].any(rest => rest.get(0) is not some('0'..='9')) {
+        expect complaint(file).starts_with("2: write a comment as")
+      } else {
+        expect not complaint(file).contains("comment")
+        expect outcome(file) == outcome("<b> = b\n{kept}")
+      }
+    }
+  }
 }
 
 test "optional words and alternatives nest" {
