@@ -17,8 +17,6 @@
 - **Should more spellings count as the same word?** We keep invisible characters, such as a pasted
   zero-width space, and the punctuation of other scripts (`。`, `।`, `؟`). Turkish "Işık" isn't "ışık".
   Phrases that differ only in these ways aren't reported as colliding.
-- **Is `#note` after a phrase a comment?** We take it for a word, for the sake of "lamp #2", so that
-  phrase quietly needs "#note" to be said. We could refuse a `#` that a letter follows.
 - **Should a file's size be limited?** The spec gives no limits, so we set none, and a contrived file
   can use up the memory or the stack. README.md has the sizes.
 
@@ -30,6 +28,7 @@
 4. A request that fits one of my phrases is recognized, and no other request is.
 5. A name of several words stays whole: a blank never takes a part of one.
 6. A pattern that refers to itself, directly or through others, is rejected.
+7. A `#` in an accepted file begins a comment, is inside one, or stands directly before a digit.
 
 ## Other rules
 - A shortest sentence is one with the fewest words. Which of several is shown isn't promised.
@@ -46,8 +45,6 @@
 - The names of actions, parts and blanks have letters, digits, `_` and `-`, and ignore case.
 - A file's lines end with LF, CR LF, CR, a vertical tab, U+0085, U+2028 or U+2029. On standard input,
   only LF or CR LF ends a request.
-- A line that begins with `#` is a comment. Further on, a comment's `#` has to stand alone, so
-  "lamp #2" can be a name.
 - A file is refused as a whole, with the line of one mistake, even if that's in an unused definition.
   Mistakes include a phrase whose every word is optional, an empty alternative, brackets inside a word
   (`light[s]`, `{hour}:{minute}`), and a range outside a blank's list.

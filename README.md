@@ -32,6 +32,12 @@ Definitions may come in any order, but none may refer to itself. A sentence fill
 once, so for a second room, define `{other_room} = {room}`. Brackets go around whole words. Case,
 double quotes and a word's closing `. , ; : ! ? …` are ignored.
 
+A line that begins with `#` is a comment. Further on in a line, a comment's `#` has to stand alone, as
+in `lights off # bedtime`. A comment may hold anything. Outside one, a `#` is allowed only directly
+before a digit, 0 to 9, as in `lamp #2`, so a file with `hall #upstairs`, `off# bedtime` or
+`off ## bedtime` is refused. That can't catch every note: `#2 is by the bed` after a phrase is still
+words. In a request, `#` is an ordinary character.
+
 ## Finding collisions
 `check` prints a shortest sentence for each pair of phrases that collide. They collide if a sentence
 gives two different actions, or one action with its blanks filled in two ways.
@@ -92,6 +98,7 @@ is only tested.
 
 **Only tested:**
 - Splitting text into words and lines, and turning brackets, parts, ranges and lists into patterns.
+- Finding comments, and refusing any other `#` that has no digit after it.
 - That a good file is accepted, and what's said of a bad one, including which loop is shown.
 - An answer's first line, the text that explains a reading, and the summary's counts.
 - That each line of input is answered, and that the answers and the exit code reach the terminal.

@@ -3,6 +3,7 @@
 pub data BadLine { line: Int, problem: Problem }
 
 pub type Problem =
+  | stray_hash
   | bad_heading
   | spaced_action
   | bad_label(Text)
@@ -23,6 +24,8 @@ pub type Problem =
 
 pub fn Problem.message(self) -> Text {
   match self {
+    :stray_hash =>
+      "write a comment as ` # note`, with both spaces: any other `#` needs a digit, as in `lamp #2`"
     :bad_heading => "expected `ACTION: PATTERN`, `<PART> = PATTERN` or `\{BLANK} = NAME | NAME`"
     :spaced_action => "an action is one word, as in `lights_on:` or `lights_on priority 2:`"
     :bad_label(label) => "\"{label}\" isn't a label: use letters, digits, _ and -"

@@ -140,7 +140,14 @@ fn check_list(text: Str) {
   }
 }
 
+// "hall #upstairs" could be a name, or a name and a note. Only a digit shows that a # is in a word.
+fn has_stray_hash(text: Str) -> Bool {
+  text.split_text("#")[1..].any(after => after.get(0) is not some('0'..='9'))
+}
+
 fn parse_line(number: Int, text: Str) -> Line {
+  if has_stray_hash(text) { fail Problem.stray_hash }
+
   var input = scan.new(text)
   heading = parse_heading(edit input)
   if heading is :definition(:blank(_)) { check_list(input.rest) }
