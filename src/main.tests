@@ -191,6 +191,64 @@ test "a # may be before a digit, in a comment or in a request" with scenarios {
   })
 }
 
+test "an invisible character doesn't hide a collision" with scenarios {
+  with_tool(() => {
+    write_file("pasted", "all_off: lights off\u{200b}\nsleep: lights off\n")
+    expect run_command("check pasted") == printed(1, [
+      `ambiguous: "lights off"`,
+      `  all_off (line 1): lights off`,
+      `  sleep (line 2): lights off`,
+      "",
+      `2 phrases, 1 collision: 1 ambiguous, 0 settled`,
+    ])
+  })
+}
+
+test "invisible characters do no harm in a label, a range or a comment's mark" with scenarios {
+  lines = [
+    "\u{200e}# pasted",
+    "\u{feff}",
+    "\{le\u{ad}vel} = 0.\u{200b}.100 #\u{2060} percent",
+    "\u{202a}dim: set lamp #\u{200c}2 to \{level}\u{200f}%\u{202c}",
+    "preset priority \u{2066}1\u{2069}: set lamp #2 to 5\u{200d}0 %",
+  ]
+  with_tool(() => {
+    write_file("pasted", lines.join("\n"))
+    expect run_command("check pasted") == printed(0, [
+      `settled: "set lamp #2 to 50 %"`,
+      `  dim (line 4): set lamp #2 to {level = 50} %`,
+      `  preset (line 5, priority 1): set lamp #2 to 50 %`,
+      `  preset (line 5) has a higher priority`,
+      "",
+      `2 phrases, 1 collision: 0 ambiguous, 1 settled`,
+    ])
+  })
+}
+
+test "invisible characters in a request are ignored, and never split a word" with scenarios {
+  with_tool(() => {
+    write_file("rooms", "\{room} = café | living room\nroom_on: light the \{room}\n")
+    input =
+      "\u{feff}Light the liv\u{ad}ing room.\u{200e}\n\u{200b}\nlight the cafe\u{200b}\u{301}\n"
+    expect run_command("match rooms", input: input) == printed(0, [
+      `understood: "light the living room"`,
+      `  room_on (line 2): light the {room = living room}`,
+      `understood: "light the café"`,
+      `  room_on (line 2): light the {room = café}`,
+    ])
+    expect run_command("match rooms 'light the living\u{200b}room'")
+      == printed(3, [`unknown: "light the livingroom"`])
+  })
+}
+
+test "an invisible character doesn't turn a negative number into an option" with scenarios {
+  with_tool(() => {
+    write_file("cold", "chill: set -5")
+    expect run_command("match cold set -\u{200e}5")
+      == printed(0, [`understood: "set -5"`, `  chill (line 1): set -5`])
+  })
+}
+
 test "check passes once nothing is ambiguous" with scenarios {
   with_tool(() => {
     write_file("home", home.replace("dim_lamp:", "dim_lamp priority 1:"))
