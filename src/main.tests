@@ -1,4 +1,5 @@
 // These tests run the real main on a simulated machine.
+import random
 import server/scenarios { CommandResult, run_command, write_file }
 import ./model
 
@@ -246,6 +247,47 @@ test "an invisible character doesn't turn a negative number into an option" with
     write_file("cold", "chill: set -5")
     expect run_command("match cold set -\u{200e}5")
       == printed(0, [`understood: "set -5"`, `  chill (line 1): set -5`])
+  })
+}
+
+test "invisible characters change no answer to standard input" (seed: u32) with scenarios {
+  input = "Set the living room to 50%.\r\n\r\n \nturn the reading light down\n\ncafe\u{301} #x\n"
+  var rng = random.new(seed)
+  with_tool(() => {
+    write_file("pasted", model.with_invisible(edit rng, home))
+    expect run_command("match pasted", input: model.with_invisible(edit rng, input))
+      == run_command("match home", input: input)
+  })
+}
+
+test "an invisible character changes nothing in an argument after the file" with scenarios {
+  command = each("match cold", "match cold set", "match cold -- set", "match -- cold set")
+  argument = each("", "hall", "-5", "-.5", "-5%", "-", "- 5", "-x", "--", "--help")
+  with_tool(() => {
+    write_file("cold", "chill: [set] (hall | -5 [%] | -x)\nfreeze: [set] (-5 | -.5)")
+    plain = run_command("{command} '{argument}'")
+    for at in 0..=argument.size {
+      for c in model.invisible {
+        expect run_command("{command} '{argument[..at]}{c}{argument[at..]}'") == plain
+      }
+    }
+  })
+}
+
+test "a request's word can look like an option only after --" with scenarios {
+  with_tool(() => {
+    expect run_command("match home set -x") == refused("unknown option -x (see --help)")
+    expect run_command(each("match home -- set -x", "match -- home set -x"))
+      == printed(3, [`unknown: "set -x"`])
+  })
+}
+
+test "a file's name keeps its invisible characters" with scenarios {
+  name = each("ho\u{200b}me", "\u{200b}-x")
+  with_tool(() => {
+    write_file(name, "go: go")
+    expect run_command("check {name}") == printed(0, ["1 phrase, no collisions"])
+    expect run_command("match {name} go") == printed(0, [`understood: "go"`, `  go (line 1): go`])
   })
 }
 

@@ -172,3 +172,21 @@ pub fn colliding_sentences(a: Taught, b: Taught) -> List<List<Text>> {
     }))
     .map(saying => saying.words)
 }
+
+// The characters that make no difference to a file or a request.
+pub const invisible: [Char] = [
+  '\u{ad}', '\u{200b}', '\u{200c}', '\u{200d}', '\u{200e}', '\u{200f}', '\u{202a}', '\u{202b}',
+  '\u{202c}', '\u{202d}', '\u{202e}', '\u{2060}', '\u{2066}', '\u{2067}', '\u{2068}', '\u{2069}',
+  '\u{feff}',
+]
+
+// Puts runs of invisible characters at random places, which include both ends.
+pub fn with_invisible(edit rng: Rng, text: Str) -> Text {
+  var pasted = ""
+  for piece in text.char_list().map(c => "{c}") + [""] {
+    while rng.chance(0.4) { pasted.push_char(invisible[rng.below(invisible.size)]) }
+    pasted.add(piece)
+  }
+
+  pasted
+}
