@@ -29,6 +29,8 @@
 5. A name of several words stays whole: a blank never takes a part of one.
 6. A pattern that refers to itself, directly or through others, is rejected.
 7. A `#` in an accepted file begins a comment, is inside one, or stands directly before a digit.
+8. Putting the invisible characters that README.md lists anywhere in a file or a request changes no
+   answer, exit code or line number.
 
 ## Other rules
 - A shortest sentence is one with the fewest words. Which of several is shown isn't promised.
@@ -54,4 +56,5 @@
   with no spaces or leading zeros. For minutes, list `00 | 01 | …` and then `10..59`.
 - On standard input, blank lines are skipped, a line that isn't UTF-8 ends the run, and the exit code
   is otherwise the highest of the requests' codes.
+- A file's name is used as it's given, with any invisible characters.
 - Control characters are printed as U+FFFD.

@@ -38,6 +38,12 @@ before a digit, 0 to 9, as in `lamp #2`, so a file with `hall #upstairs`, `off# 
 `off ## bedtime` is refused. That can't catch every note: `#2 is by the bed` after a phrase is still
 words. In a request, `#` is an ordinary character.
 
+Pasted text may have characters that you can't see. These are ignored wherever they stand in a file or
+a request, as if they had been taken out first: U+00AD, U+200B to U+200F, U+202A to U+202E, U+2060,
+U+2066 to U+2069 and U+FEFF. So they never split a word, and a line with nothing else is blank. Other
+invisible characters, other scripts' punctuation (`。`, `।`, `؟`) and the Turkish dotless ı still make
+words differ, so phrases that differ only in those ways aren't reported as colliding.
+
 ## Finding collisions
 `check` prints a shortest sentence for each pair of phrases that collide. They collide if a sentence
 gives two different actions, or one action with its blanks filled in two ways.
@@ -99,6 +105,7 @@ is only tested.
 **Only tested:**
 - Splitting text into words and lines, and turning brackets, parts, ranges and lists into patterns.
 - Finding comments, and refusing any other `#` that has no digit after it.
+- That the invisible characters listed above change nothing, in a file or a request.
 - That a good file is accepted, and what's said of a bad one, including which loop is shown.
 - An answer's first line, the text that explains a reading, and the summary's counts.
 - That each line of input is answered, and that the answers and the exit code reach the terminal.

@@ -14,10 +14,16 @@ import ./words { Word }
 data Options { command: Command }
 
 type Command =
-  | check(file: cli.File)                     // print a shortest sentence for each collision
-  | match(file: cli.File, words: List<Text>)  // explain a request, or each line of standard input
+  | check(file: cli.File)                   // print a shortest sentence for each collision
+  | match(file: cli.File, words: cli.Rest)  // explain a request, or each line of standard input
 
 Options is cli.Cli { command as "COMMAND" }
+
+// The command line of `match`, as `request_args` reads it.
+type MatchCommand =
+  | match(file: Text, words: List<Text>)  // explain a request, or each line of standard input
+
+MatchCommand is cli.Cli
 
 // After several requests, the exit code is the highest of theirs.
 table Status | exit_code: u8 {
@@ -78,18 +84,31 @@ fn match_typed_requests(book: [Phrase]) -> u8 {
 
   var exit_code = Status.clear.exit_code
   io.each_stdin_line(system.no_limit, line => {
-    text = line.utf8() else fail BadInput { message: "a request isn't UTF-8" }
+    typed = line.utf8() else fail BadInput { message: "a request isn't UTF-8" }
+    text = words.without_invisible(typed)
     if not text.is_blank() { exit_code = max(exit_code, match_request(book, text)) }
   })
 
   exit_code
 }
 
+// An invisible character inside "-5" would make it an option. So the command line is read again,
+// with none of them left after `match FILE`.
+fn request_args() -> List<Text> {
+  var args: List<Text> = Env.args().map(arg => "{arg}")
+  for edit arg in args[2..] { arg = words.without_invisible(arg) }
+  :match(_, request) = cli.parse<MatchCommand>("phrases", args.map(arg => arg[..]))
+  request
+}
+
 fn run(command: Command) -> u8 {
   match command {
     :check(file) => check(load(file))
-    :match(file, []) => match_typed_requests(load(file))
-    :match(file, request) => match_request(load(file), request.join(" "))
+    :match(file, _) => {
+      request = request_args() catch e { return cli.report(e) }
+      if request.is_empty() { return match_typed_requests(load(file)) }
+      match_request(load(file), request.join(" "))
+    }
   }
 }
 

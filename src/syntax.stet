@@ -165,9 +165,7 @@ fn without_comment(line: Str) -> Text {
 fn is_other_line_break(c: Char) -> Bool { c is '\r' | '\u{b}' | '\u{85}' | '\u{2028}' | '\u{2029}' }
 
 fn split_lines(file: Str) -> List<Str> {
-  file.trim_prefix("\u{feff}")
-    .lines()
-    .flat_map(line => unicode.split_where(line, is_other_line_break))
+  file.lines().flat_map(line => unicode.split_where(line, is_other_line_break))
 }
 
 // Leaves out the lines that are blank, or have only a comment.
@@ -178,8 +176,9 @@ pub fn parse_lines(file: Str) -> List<Line> {
     }
   }
 
+  visible = words.without_invisible(file)
   var lines = List<Line>()
-  for index, line in split_lines(file) {
+  for index, line in split_lines(visible) {
     text = without_comment(line)
     if text.is_empty() { continue }
     lines.push(parse_line(index + 1, text) catch problem {

@@ -4,6 +4,15 @@ import unicode
 // A word in the form in which it's compared: in lower case, without the punctuation around it.
 pub type Word = Text
 
+// Pasted text may have these: a soft hyphen, characters of no width, and marks of direction.
+fn is_invisible(c: Char) -> Bool {
+  c is '\u{ad}' | '\u{2060}' | '\u{feff}'
+    or c is '\u{200b}'..='\u{200f}' | '\u{202a}'..='\u{202e}' | '\u{2066}'..='\u{2069}'
+}
+
+// A file or a request goes through here before anything else looks at it.
+pub fn without_invisible(text: Str) -> Text { unicode.split_where(text, is_invisible).join("") }
+
 // Other punctuation is part of a word, so that "-5" and ".5" are never taken for "5".
 pub fn is_opening_punctuation(c: Char) -> Bool {
   c is '"' | '“' | '”' | '„' | '«' | '»' | '¿' | '¡'
