@@ -1,24 +1,7 @@
 # Notes
 
 ## Open questions about the spec
-- **Is one action, with its blanks filled in two ways, two meanings?** The spec speaks both of "two
-  different actions" and of "two different meanings". We say yes, since dimming the wrong room is as
-  bad as doing the wrong thing. Such a request is ambiguous, and such a sentence is a collision, even
-  within one phrase.
-- **Is a collision still reported once a priority settles it?** We list it as settled, and it doesn't
-  make the check fail.
-- **May a blank take any words at all?** The spec calls the patterns finite, so we say no. Each blank
-  has a list of names.
-- **Should a pair be called settled when its sentence is still ambiguous?** If `b` and `c` tie above
-  `a`, we call the pair of `a` and `b` settled, and only that of `b` and `c` ambiguous. The check
-  fails either way. We could mark all three pairs.
-- **May a blank be part of a word,** as in `{hour}:{minute}`, **or a range have leading zeros,** as in
-  `00..59`? We refuse both, so a time such as "7:30" has to be listed as a name.
-- **Should more spellings count as the same word?** We keep invisible characters, such as a pasted
-  zero-width space, and the punctuation of other scripts (`。`, `।`, `؟`). Turkish "Işık" isn't "ışık".
-  Phrases that differ only in these ways aren't reported as colliding.
-- **Should a file's size be limited?** The spec gives no limits, so we set none, and a contrived file
-  can use up the memory or the stack. README.md has the sizes.
+None.
 
 ## Rules that must always hold
 1. Every collision that I'm shown really matches both of its phrases.
@@ -33,6 +16,16 @@
    answer, exit code or line number.
 
 ## Other rules
+The owner has decided these:
+- One action with its blanks filled in two ways has two meanings. Such a request is ambiguous, and
+  such a sentence is a collision, even within one phrase.
+- A settled collision is listed, and doesn't fail the check.
+- A blank takes only the names on its list.
+- "Settled" is about one pair. A tie above that pair is reported as a pair of its own.
+- `{hour}:{minute}` and `00..59` are refused, so a time such as "7:30" has to be listed as a name.
+- A file's size has no limit. README.md says what large files cost.
+
+The rest are as built:
 - A shortest sentence is one with the fewest words. Which of several is shown isn't promised.
 - A pair of phrases is reported once, in the file's order. A sentence that no priority settles is
   shown if the pair has one, even if a third phrase settles a shorter one.

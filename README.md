@@ -114,6 +114,8 @@ Besides examples, the tests compare the word graphs, the answers and the printed
 that lists every sentence of small random files.
 
 ## Size
+A file's size has no limit.
+
 `check` compares every pair of phrases. When they all begin alike and have two blanks of 100 names,
 300 phrases take about 2 seconds, and 1,000 about 17. Long lists cost more: 300 phrases that share a
 range of 4,500 numbers take about 20 seconds, and two phrases of one action that swap two blanks of
@@ -121,3 +123,5 @@ range of 4,500 numbers take about 20 seconds, and two phrases of one action that
 
 Parts are written out wherever they're used, so 22 parts that each double the next take over 1 GB.
 Brackets that are nested 100,000 deep can use up the stack, which stops the program with code 101.
+In a contrived file, the time of `check` grows exponentially with the overlapping phrases of a higher
+priority, and 20 of them took 2 seconds.
