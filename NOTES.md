@@ -14,25 +14,34 @@ None.
 7. A `#` in an accepted file begins a comment, is inside one, or stands directly before a digit.
 8. Putting the invisible characters that README.md lists anywhere in a file or a request changes no
    answer, exit code or line number.
+9. However a blank gets filled, by a name, a nickname or a preset, it's with one whole name from its
+   own list.
+10. `check` fails just when some request would be ambiguous, with nicknames and presets too.
 
 ## Other rules
 The owner has decided these:
 - One action with its blanks filled in two ways has two meanings. Such a request is ambiguous, and
   such a sentence is a collision, even within one phrase.
 - A settled collision is listed, and doesn't fail the check.
-- A blank takes only the names on its list.
+- A blank takes only the names on its list, each said as itself or by a nickname.
+- Whether a name was said, nicknamed or preset makes no difference to a meaning, and settles nothing.
 - "Settled" is about one pair. A tie above that pair is reported as a pair of its own.
 - `{hour}:{minute}` and `00..59` are refused, so a time such as "7:30" has to be listed as a name.
 - A file's size has no limit. README.md says what large files cost.
 
 The rest are as built:
-- A shortest sentence is one with the fewest words. Which of several is shown isn't promised.
+- A shortest sentence is one with the fewest words said. Which of several is shown isn't promised.
 - A pair of phrases is reported once, in the file's order. A sentence that no priority settles is
   shown if the pair has one, even if a third phrase settles a shorter one.
 - A longer name, or a phrase with fewer blanks, never wins by itself. Only a priority does.
 - A priority is any whole number that fits in 64 bits, so a negative one makes a fallback.
 - Two phrases that give the same action and the same names agree, wherever the names stand. A blank
-  that one fills and the other doesn't is a difference.
+  that one fills, from the sentence or by a preset, and the other doesn't is a difference.
+- If several of a request's best readings agree, one is shown, and which isn't promised. So it may be
+  one that uses a nickname or a preset, though another says the name itself.
+- Nicknames don't chain. If `den` is a name, and also a nickname of `hall`, then the nicknames of `den`
+  don't fill the blank with `hall`.
+- In `{BLANK = NAME}`, NAME is all that follows the first `=`. A preset needs no space around it.
 - Words are compared without regard to case, or to how an accent or an apostrophe was typed
   (``' ’ ‘ ʼ ´ ` ＇``). Double quotes, `¿` and `¡` are dropped on either side of a word, and
   `. , ; : ! ? …` after it. `%` is a word by itself. All else counts, so "-5", "05" and "five"
@@ -43,8 +52,8 @@ The rest are as built:
 - A file is refused as a whole, with the line of one mistake, even if that's in an unused definition.
   Mistakes include a phrase whose every word is optional, an empty alternative, brackets inside a word
   (`light[s]`, `{hour}:{minute}`), and a range outside a blank's list.
-- Only `|` sets a blank's names apart, so a comma or a semicolon inside a name is refused. The
-  exception is a single comma between digits, so `1,000` and `1,2` are each one name.
+- Only `|` sets a blank's names or a name's nicknames apart, so a comma or a semicolon inside one is
+  refused. The exception is a single comma between digits, so `1,000` and `1,2` are each one name.
 - In a blank's list, two or more dots or `…` after a number have to be a range, written like `0..100`,
   with no spaces or leading zeros. For minutes, list `00 | 01 | …` and then `10..59`.
 - On standard input, blank lines are skipped, a line that isn't UTF-8 ends the run, and the exit code
