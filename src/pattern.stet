@@ -6,12 +6,43 @@ part proofs/pattern
 // One of the things that can fill a blank, such as "living room".
 pub type Name = List<Word>
 
-pub type Blank { pub readonly label: Text, pub readonly names: Set<Name>, longest_name: Size }
-  claim every name in @names { name.size <= @longest_name }
+pub type Blank {
+  pub readonly label: Text,
+  pub readonly names: Set<Name> = Set(),
+  pub readonly nicknames: Map<List<Word>, Set<Name>> = Map(),  // the names that each stands for
+  most_words: Size = 0,
+}
+  // However a blank is filled, it's with a name from its own list.
+  claim every said: List<Word> {
+    every name: Name {
+      if @takes(said, name) { @names.has(name) and said.size <= @most_words }
+    }
+  }
 
-pub fn Blank.new(label: Str, take names: Set<Name>) -> Blank {
-  longest_name = names.map(name => name.size).max() else 0
-  Blank { label, names, longest_name }
+// Do these words fill the blank with this name?
+pub spec fn Blank.takes(self, said: [Word], name: Name) -> Bool {
+  (said == name and @names.has(name)) or (@nicknames.get(said) is some(names) and names.has(name))
+}
+
+pub fn Blank.new(label: Str) -> Blank { Blank { label } }
+
+pub fn Blank.add_name(edit self, take name: Name) {
+  @most_words = max(@most_words, name.size)
+  @names.put(name)
+}
+
+pub fn Blank.add_nickname(edit self, said: [Word], name: Name) {
+  proved require @names.has(name)
+
+  @most_words = max(@most_words, said.size)
+  @nicknames.get_or_insert(said, Set()).add(name)
+}
+
+// Adds the other blank's names, along with their nicknames.
+pub fn Blank.include(edit self, other: Blank) {
+  @most_words = max(@most_words, other.most_words)
+  @names.add_all(other.names)
+  for said, names in other.nicknames { @nicknames.get_or_insert(said, Set()).add_all(names) }
 }
 
 // Optional words are a choice between those words and an empty sequence.
@@ -21,8 +52,8 @@ pub type Pattern =
   | sequence(List<Pattern>)
   | choice(List<Pattern>)
 
-// Says that a blank is filled with a name, which begins at this index among a sentence's words.
-pub data Filling { label: Text, name: Name, start: Size }
+// Says that a sentence's words `start..end`, a name or a nickname, fill a blank with this name.
+pub data Filling { label: Text, name: Name, start: Size, end: Size }
 
 // How many of a sentence's words have been matched, and the blanks that they filled.
 pub data Progress { used: Size, fillings: List<Filling> }
@@ -34,11 +65,11 @@ pub spec fn leads(pattern: Pattern, sentence: [Word], from: Progress, to: Progre
       and sentence[from.used] == word
       and to.used == from.used + 1
       and to.fillings == from.fillings
-    :blank(blank) => from.used < to.used <= sentence.size
-      and blank.names.has(sentence[from.used..to.used])
-      and to.fillings
-        == from.fillings
-          + [Filling { label: blank.label, name: sentence[from.used..to.used], start: from.used }]
+    :blank(blank) => from.used < to.used <= sentence.size and any name: Name {
+      blank.takes(sentence[from.used..to.used], name)
+        and to.fillings
+          == from.fillings + [Filling { label: blank.label, name, start: from.used, end: to.used }]
+    }
     :sequence(parts) => lead_in_turn(parts, parts.size, sentence, from, to)
     :choice(options) => any option in options { leads(option, sentence, from, to) }
   }
@@ -83,19 +114,23 @@ fn after_word(word: Word, sentence: [Word], starts: Set<Progress>) -> Set<Progre
   ends
 }
 
+fn Progress.after_filling(self, label: Text, name: [Word], end: Size) -> Progress {
+  Progress { used: end, fillings: copy @fillings + [Filling { label, name, start: @used, end }] }
+}
+
 fn after_blank(blank: Frozen<Blank>, sentence: [Word], from: Progress) -> Set<Progress> {
   claim every to: Progress { result.has(to) == leads(:blank(blank), sentence, from, to) }
 
   var ends = Set<Progress>()
-  for last in from.used..min(sentence.size, from.used + blank.longest_name) {
+  for last in from.used..min(sentence.size, from.used + blank.most_words) {
     invariant every to: Progress {
       ends.has(to) == (to.used <= last and leads(:blank(blank), sentence, from, to))
     }
 
-    name = sentence[from.used..last + 1]
-    if not blank.names.has(name) { continue }
-    filling = Filling { label: blank.label, name, start: from.used }
-    ends.add(Progress { used: last + 1, fillings: copy from.fillings + [filling] })
+    said = sentence[from.used..last + 1]
+    if blank.names.has(said) { ends.add(from.after_filling(blank.label, said, last + 1)) }
+    names = blank.nicknames.get(said) else continue
+    for name in names { ends.add(from.after_filling(blank.label, name, last + 1)) }
   }
 
   ends
@@ -153,21 +188,22 @@ pub fn Pattern.ways_to_match(self, sentence: [Word]) -> List<List<Filling>> {
   ends.keys().filter(end => end.used == sentence.size).map(end => end.fillings)
 }
 
-// Does the pattern have a blank with this label, whose list has exactly this name?
-pub spec fn offers(pattern: Pattern, label: Text, name: Name) -> Bool {
+// Does the pattern have a blank with this label, whose list has exactly this name, and for which
+// these words are that name or one of its nicknames?
+pub spec fn offers(pattern: Pattern, label: Text, said: [Word], name: Name) -> Bool {
   match pattern {
     :word(_) => false
-    :blank(blank) => blank.label == label and blank.names.has(name)
-    :sequence(parts) => any part in parts { offers(part, label, name) }
-    :choice(options) => any option in options { offers(option, label, name) }
+    :blank(blank) => blank.label == label and blank.names.has(name) and blank.takes(said, name)
+    :sequence(parts) => any part in parts { offers(part, label, said, name) }
+    :choice(options) => any option in options { offers(option, label, said, name) }
   }
 }
 
-// Is this a name from the blank's list, said in full, with no other word in the middle of it?
+// Is this a name from the blank's list? Was it or a nickname said in full, with no other word in
+// the middle?
 pub spec fn is_whole(filling: Filling, pattern: Pattern, sentence: [Word]) -> Bool {
-  offers(pattern, filling.label, filling.name)
-    and filling.start + filling.name.size <= sentence.size
-    and sentence[filling.start..filling.start + filling.name.size] == filling.name
+  filling.start < filling.end <= sentence.size
+    and offers(pattern, filling.label, sentence[filling.start..filling.end], filling.name)
 }
 
 pub proof fn names_stay_whole(pattern: Pattern, sentence: [Word], fillings: List<Filling>) {

@@ -36,6 +36,11 @@ fn look_up(definitions: Definitions, symbol: Symbol) -> read Pattern {
   definitions.get(symbol) else fail Problem.undefined(symbol.spelling())
 }
 
+fn look_up_blank(definitions: Definitions, label: Text) -> Frozen<Blank> {
+  :blank(blank) = look_up(definitions, :blank(label)) else panic("a blank is defined as one")
+  copy blank
+}
+
 type Parser { definitions: read Definitions, tokens: [Token], at: Size = 0 }
 
 fn Parser.eat(edit self, mark: Char) -> Bool {
@@ -120,17 +125,24 @@ fn blank_labels(whole: Pattern) -> Set<Text> {
   labels
 }
 
-// Reads what stands between two bars in a blank's list.
-fn parse_names(entry: [Token], definitions: Definitions) -> List<Name> {
-  match entry {
-    [] => fail Problem.no_words
-    [:range(low, high)] => List.filled_by(high - low + 1, offset => ["{low + offset}"])
-    [:symbol(:blank(label))] => {
-      :blank(other) = look_up(definitions, :blank(label)) else panic("a blank is defined as one")
-      other.names.keys()
+// Returns none if there's anything but words.
+fn plain_words(entry: [Token]) -> Name? {
+  found = entry.filter_map(token => if token is :word(word) { copy word } else { none })
+  if found.size == entry.size { found } else { none }
+}
+
+fn parse_blank(label: Text, tokens: [Token], definitions: Definitions) -> Blank {
+  var blank = Blank(label)
+  for entry in tokens.split_where(token => token == :mark('|')) {
+    match entry {
+      [] => fail Problem.no_words
+      [:range(low, high)] => for number in low..=high { blank.add_name(["{number}"]) }
+      [:symbol(:blank(other))] => blank.include(look_up_blank(definitions, other))
+      else => blank.add_name(plain_words(entry) else fail Problem.bad_name)
     }
-    else => [entry.map(token => if token is :word(word) { word } else { fail Problem.bad_name })]
   }
+
+  blank
 }
 
 fn parse_definition(symbol: Symbol, tokens: [Token], definitions: Definitions) -> Pattern {
@@ -140,11 +152,7 @@ fn parse_definition(symbol: Symbol, tokens: [Token], definitions: Definitions) -
       _ = blank_labels(whole)  // A mistake is reported here, and not where the part is used.
       whole
     }
-    :blank(label) => {
-      entries = tokens.split_where(token => token == :mark('|'))
-      names = entries.flat_map(entry => parse_names(entry, definitions))
-      :blank(Frozen.of(Blank(label, Set.of(names))))
-    }
+    :blank(label) => :blank(Frozen.of(parse_blank(label, tokens, definitions)))
   }
 }
 

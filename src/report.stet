@@ -3,13 +3,15 @@ import ./collisions { Collision }
 import ./meaning { Reading, Verdict }
 import ./words { Word }
 
-// Writes the sentence with its blanks marked, as in "dim the {room = living room}".
+// Writes the sentence with its blanks marked, as in "dim the {room = living room (lounge)}".
 fn with_blanks_marked(sentence: [Word], reading: Reading) -> Text {
   var pieces = List<Text>(), at = 0
   for filling in reading.fillings {
     pieces.extend(sentence[at..filling.start])
-    pieces.push("\{{filling.label} = {filling.name.join(" ")}}")
-    at = filling.start + filling.name.size
+    said = sentence[filling.start..filling.end]
+    nickname = if said == filling.name { "" } else { " ({said.join(" ")})" }
+    pieces.push("\{{filling.label} = {filling.name.join(" ")}{nickname}}")
+    at = filling.end
   }
 
   pieces.extend(sentence[at..])

@@ -11,7 +11,7 @@ pub const end: NodeId = 0
 // A blank's label and one of its names. Each is a number, which is the same in all the patterns.
 pub data Fill { label: Int, name: Int }
 
-// The edge for the last word of a name fills its blank.
+// The edge for the last word of a name or a nickname fills its blank.
 pub data Edge { to: NodeId, fill: Fill? = none }
 
 // A skip leads to another node without a word, past something optional.
@@ -71,7 +71,7 @@ fn WordGraph.name_number(edit self, name: Name) -> Int {
 // Names that begin alike share nodes, so comparing two blanks doesn't try each pair of names.
 type SharedNodes = Map<(NodeId, Word), NodeId>
 
-// Adds a path for all but the last word of a name, and returns the node where it ends.
+// Adds a path for all but the last word of a name or a nickname, and returns where it ends.
 fn WordGraph.connect_start_of_name(
   edit self,
   name: Name,
@@ -103,29 +103,41 @@ fn WordGraph.connect_start_of_name(
   at
 }
 
+// Adds a path that says these words, and fills the blank with this name.
+fn WordGraph.connect_name(
+  edit self,
+  blank: Frozen<Blank>,
+  said: List<Word>,
+  name: Name,
+  from: NodeId,
+  to: NodeId,
+  edit node_after: SharedNodes,
+) {
+  proved require @may_join(:blank(blank), from, to) and blank.takes(said, name)
+  proved require @has_edges_of(node_after) and @labels.has(blank.label)
+  claim @includes(old self) and @has_edges_of(node_after)
+  claim @spells_name(blank.label, said, name, from, to)
+  claim @keeps_names_of(old self, blank.label, from, to)
+
+  spec before = self
+  at = @connect_start_of_name(said, from, edit node_after)
+  spec started = self
+  fill = Fill { label: @labels[blank.label], name: @name_number(name) }
+  proof last_word_may_join(self, blank, said, name, from, at, to)
+  @add_edge(at, said[said.size - 1], Edge { to, fill })
+  proof words_stay_spelled(started, self, said, said.size - 1, from, at)
+  proof names_stay_spelled(before, self, blank.label, from, to)
+}
+
 fn WordGraph.connect_names(edit self, blank: Frozen<Blank>, from: NodeId, to: NodeId) {
   proved require @may_join(:blank(blank), from, to)
-  claim @includes(old self)
-  claim every name in blank.names { @spells_name(blank.label, name, from, to) }
+  claim @includes(old self) and @spells(:blank(blank), from, to)
 
-  label = @label_number(blank.label)
+  _ = @label_number(blank.label)
   var node_after: SharedNodes = Map()
-  for name in blank.names {
-    invariant @includes(old self)
-      and @has_edges_of(node_after)
-      and @labels.get(blank.label) == label
-    invariant every other in blank.names {
-      _rest.has(other) or @spells_name(blank.label, other, from, to)
-    }
-
-    spec before = self
-    at = @connect_start_of_name(name, from, edit node_after)
-    spec started = self
-    fill = Fill { label, name: @name_number(name) }
-    proof last_word_may_join(self, blank, name, from, at, to)
-    @add_edge(at, name[name.size - 1], Edge { to, fill })
-    proof words_stay_spelled(started, self, name, name.size - 1, from, at)
-    proof names_stay_spelled(before, self, blank.label, from, to)
+  for name in blank.names { @connect_name(blank, name, name, from, to, edit node_after) }
+  for said, names in blank.nicknames {
+    for name in names { @connect_name(blank, said, name, from, to, edit node_after) }
   }
 }
 

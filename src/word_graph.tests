@@ -36,3 +36,15 @@ test "a phrase's paths say just what the model's phrase does" (seed: u32) {
     }
   }
 }
+
+test "a nickname's path fills the blank with its name" {
+  var room = Blank("room")
+  room.add_name(["living", "room"])
+  room.add_nickname(["living"], ["living", "room"])
+  var graph = WordGraph()
+  start = graph.add(:blank(Frozen.of(room)))
+  expect Set.of(graph.sayings(start)) == Set.of([
+    Saying { words: ["living", "room"], blanks: ["room=living room"] },
+    Saying { words: ["living"], blanks: ["room=living room"] },
+  ])
+}

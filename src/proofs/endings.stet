@@ -6,7 +6,8 @@ part of word_graph
 spec fn spans(pattern: Pattern, sentence: [Word], first: Size, last: Size) -> Bool {
   match pattern {
     :word(word) => first < sentence.size and sentence[first] == word and last == first + 1
-    :blank(blank) => first < last <= sentence.size and blank.names.has(sentence[first..last])
+    :blank(blank) => first < last <= sentence.size
+      and any name: Name { blank.takes(sentence[first..last], name) }
     :sequence(parts) => span_in_turn(parts, parts.size, sentence, first, last)
     :choice(options) => any option in options { spans(option, sentence, first, last) }
   }
@@ -124,14 +125,15 @@ spec fn WordGraph.follows_parts(
 proof fn last_word_may_join(
   graph: WordGraph,
   blank: Frozen<Blank>,
+  said: List<Word>,
   name: Name,
   from: NodeId,
   at: NodeId,
   to: NodeId,
 ) {
-  require graph.may_join(:blank(blank), from, to), blank.names.has(name), name.size > 0
-  require graph.follows_words(name, name.size - 1, from, at)
-  claim graph.may_join(:word(name[name.size - 1]), at, to)
+  require graph.may_join(:blank(blank), from, to), blank.takes(said, name), said.size > 0
+  require graph.follows_words(said, said.size - 1, from, at)
+  claim graph.may_join(:word(said[said.size - 1]), at, to)
 }
 
 // Is each ending of this node an ending of one of those?
@@ -187,11 +189,17 @@ proof fn a_span_leads(pattern: Pattern, sentence: List<Word>, from: Progress, la
       prove leads(pattern, sentence, from, Progress { used: last, fillings: from.fillings })
     }
     :blank(blank) => {
-      filling = Filling { label: blank.label, name: sentence[from.used..last], start: from.used }
-      prove leads(pattern, sentence, from, Progress {
-        used: last,
-        fillings: from.fillings + [filling],
-      })
+      prove every name: Name {
+        if blank.takes(sentence[from.used..last], name) {
+          leads_up_to(pattern, sentence, from, last)
+        }
+      } by {
+        filling = Filling { label: blank.label, name, start: from.used, end: last }
+        prove leads(pattern, sentence, from, Progress {
+          used: last,
+          fillings: from.fillings + [filling],
+        })
+      }
     }
     :sequence(parts) => spans_lead_in_turn(parts, parts.size, sentence, from, last)
     :choice(options) => {

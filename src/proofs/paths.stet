@@ -45,7 +45,11 @@ pub spec fn WordGraph.includes(self, earlier: WordGraph) -> Bool {
 pub spec fn WordGraph.spells(self, pattern: Pattern, from: NodeId, to: NodeId) -> Bool {
   match pattern {
     :word(word) => @has_edge(from, word, Edge { to })
-    :blank(blank) => every name in blank.names { @spells_name(blank.label, name, from, to) }
+    :blank(blank) => every said: List<Word> {
+      every name: Name {
+        if blank.takes(said, name) { @spells_name(blank.label, said, name, from, to) }
+      }
+    }
     :sequence(parts) => if parts.is_empty() {
       @has_skip(from, to)
     } else {
@@ -75,17 +79,40 @@ spec fn WordGraph.spells_words(self, name: Name, count: Int, from: NodeId, to: N
   }
 }
 
-spec fn WordGraph.spells_name(self, label: Text, name: Name, from: NodeId, to: NodeId) -> Bool {
-  name.size > 0
+spec fn WordGraph.spells_name(
+  self,
+  label: Text,
+  said: List<Word>,
+  name: Name,
+  from: NodeId,
+  to: NodeId,
+) -> Bool {
+  said.size > 0
     and @labels.get(label) is some(label_number)
     and @names.get(name) is some(name_number)
     and any middle: NodeId {
-      @spells_words(name, name.size - 1, from, middle)
-        and @has_edge(middle, name[name.size - 1], Edge {
+      @spells_words(said, said.size - 1, from, middle)
+        and @has_edge(middle, said[said.size - 1], Edge {
           to,
           fill: Fill { label: label_number, name: name_number },
         })
     }
+}
+
+spec fn WordGraph.keeps_names_of(
+  self,
+  earlier: WordGraph,
+  label: Text,
+  from: NodeId,
+  to: NodeId,
+) -> Bool {
+  every said: List<Word> {
+    every name: Name {
+      if earlier.spells_name(label, said, name, from, to) {
+        @spells_name(label, said, name, from, to)
+      }
+    }
+  }
 }
 
 proof fn words_stay_spelled(
@@ -117,9 +144,7 @@ proof fn names_stay_spelled(
   to: NodeId,
 ) {
   require later.includes(earlier)
-  claim every name: Name {
-    if earlier.spells_name(label, name, from, to) { later.spells_name(label, name, from, to) }
-  }
+  claim later.keeps_names_of(earlier, label, from, to)
 
   prove every name: Name {
     every middle: NodeId {
@@ -370,26 +395,35 @@ proof fn blank_has_a_path(
   fillings: [Filling],
   filled: Int,
 ) {
-  require graph.spells_name(filling.label, filling.name, from, to)
+  require filling.start < filling.end <= sentence.size
+  require graph.spells_name(
+    filling.label,
+    sentence[filling.start..filling.end],
+    filling.name,
+    from,
+    to,
+  )
   require 0 <= filled < fillings.size, fillings[filled] == filling
-  require filling.start + filling.name.size <= sentence.size
-  require sentence[filling.start..filling.start + filling.name.size] == filling.name
-  require graph.finishes(sentence, fillings, to, filling.start + filling.name.size, filled + 1)
+  require graph.finishes(sentence, fillings, to, filling.end, filled + 1)
   claim graph.finishes(sentence, fillings, from, filling.start, filled)
 
-  name = filling.name
-  edge = Edge { to, fill: Fill { label: graph.labels[filling.label], name: graph.names[name] } }
+  said = sentence[filling.start..filling.end]
+  edge = Edge {
+    to,
+    fill: Fill { label: graph.labels[filling.label], name: graph.names[filling.name] },
+  }
+
   prove every middle: NodeId {
-    if graph.spells_words(name, name.size - 1, from, middle)
-        and graph.has_edge(middle, name[name.size - 1], edge) {
+    if graph.spells_words(said, said.size - 1, from, middle)
+        and graph.has_edge(middle, said[said.size - 1], edge) {
       graph.finishes(sentence, fillings, from, filling.start, filled)
     }
   } by {
-    finishes_by_edge(graph, sentence, fillings, middle, edge, filling.start + name.size - 1, filled)
+    finishes_by_edge(graph, sentence, fillings, middle, edge, filling.end - 1, filled)
     words_have_a_path(
       graph,
-      name,
-      name.size - 1,
+      said,
+      said.size - 1,
       from,
       middle,
       sentence,
