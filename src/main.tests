@@ -302,6 +302,105 @@ test "check passes once nothing is ambiguous" with scenarios {
   })
 }
 
+// Runs a command on a file of these lines, which is called book.
+fn run_on(lines: [Str], command: Str, requests: [Str] = []) -> CommandResult {
+  write_file("book", lines.join("\n"))
+  run_command(command, input: requests.join("\n"))
+}
+
+test "a reading shows the name, and then the nickname that was said" with scenarios {
+  file = [
+    `{room} = kitchen | living room`,
+    `{room = living room} = lounge | front room`,
+    `{level} = 0..100`,
+    `{level = 50} = half`,
+    `room_level: set the {room} to {level}`,
+  ]
+  requests = [
+    "Set the lounge to half.",
+    "set the front room to 20",
+    "set the living room to 50",
+    "set the front to 20",
+  ]
+  with_tool(() => {
+    expect run_on(file, "match book", requests) == printed(3, [
+      `understood: "set the lounge to half"`,
+      `  room_level (line 5): set the {room = living room (lounge)} to {level = 50 (half)}`,
+      `understood: "set the front room to 20"`,
+      `  room_level (line 5): set the {room = living room (front room)} to {level = 20}`,
+      `understood: "set the living room to 50"`,
+      `  room_level (line 5): set the {room = living room} to {level = 50}`,
+      `unknown: "set the front to 20"`,
+    ])
+  })
+}
+
+test "nicknames pass only to the blank that lists theirs" with scenarios {
+  file = [
+    `{other_room = hall} = lobby`,
+    `{room} = hall | living room`,
+    `{other_room} = {room}`,
+    `{room = living room} = lounge`,
+    `{Room=Living Room} = den | lounge | living room`,
+    `copy: make the {room} like the {other_room}`,
+  ]
+  requests = [
+    "make the living room like the den",
+    "make the lounge like the lobby",
+    "make the lobby like the lounge",
+  ]
+  with_tool(() => {
+    expect run_on(file, "match book", requests) == printed(3, [
+      `understood: "make the living room like the den"`,
+      `  copy (line 6): make the {room = living room} like the {other_room = living room (den)}`,
+      `understood: "make the lounge like the lobby"`,
+      `  copy (line 6): make the {room = living room (lounge)} like the {other_room = hall (lobby)}`,
+      `unknown: "make the lobby like the lounge"`,
+    ])
+  })
+}
+
+test "check finds a collision that only a nickname allows, or makes shortest" with scenarios {
+  file = [
+    `{room} = living room | hall`,
+    `{room = living room} = lounge`,
+    each(`{scene} = movie | lounge`, `{scene} = movie | lounge | living room`),
+    `room_on: light the {room}`,
+    `scene: light the {scene} [mode]`,
+  ]
+  with_tool(() => {
+    expect run_on(file, "check book") == printed(1, [
+      `ambiguous: "light the lounge"`,
+      `  room_on (line 4): light the {room = living room (lounge)}`,
+      `  scene (line 5): light the {scene = lounge}`,
+      "",
+      `2 phrases, 1 collision: 1 ambiguous, 0 settled`,
+    ])
+  })
+}
+
+test "a name said as itself doesn't win over a nickname" with scenarios {
+  file = [`{room} = den | hall`, `{room = hall} = den`, `on: light the {room}`]
+  answer = [
+    `ambiguous: "light the den"`,
+    `  on (line 3): light the {room = den}`,
+    `  on (line 3): light the {room = hall (den)}`,
+  ]
+  with_tool(() => {
+    expect run_on(file, "match book light the den") == printed(1, answer)
+    expect run_on(file, "check book")
+      == printed(1, answer + ["", "1 phrase, 1 collision: 1 ambiguous, 0 settled"])
+  })
+}
+
+test "a nickname for a name that isn't listed is refused, though it's unused" with scenarios {
+  file = [`{room} = hall | kitchen`, `{room = attic} = loft`, `all_off: good night`]
+  with_tool(() => {
+    expect run_on(file, "check book")
+      == refused(`book:2: "attic" isn't a name on the list of {room}`)
+  })
+}
+
 test "the summary's counts have commas" {
   expect report.summary(1000, 1200, 34_000)
     == "1,000 phrases, 35,200 collisions: 1,200 ambiguous, 34,000 settled"

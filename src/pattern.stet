@@ -6,6 +6,9 @@ part proofs/pattern
 // One of the things that can fill a blank, such as "living room".
 pub type Name = List<Word>
 
+// A blank's label and a name for it, as in `{room = hall}`.
+pub data Binding { label: Text, name: Name }
+
 pub type Blank {
   pub readonly label: Text,
   pub readonly names: Set<Name> = Set(),

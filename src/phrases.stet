@@ -1,7 +1,7 @@
 // Reads a phrase file into the phrases that it teaches.
 import graph
 import ./pattern {
-  Blank, Filling, Name, Pattern, has_blank, matches, repeats_a_blank, share_a_blank,
+  Binding, Blank, Filling, Name, Pattern, has_blank, matches, repeats_a_blank, share_a_blank,
 }
 import ./problem { BadLine, Problem }
 import ./syntax { Line, Symbol, Token }
@@ -156,7 +156,22 @@ fn parse_definition(symbol: Symbol, tokens: [Token], definitions: Definitions) -
   }
 }
 
-// Returns none if the line is a definition.
+fn check_listed(blank: Blank, name: Name) {
+  claim succeeds == blank.names.has(name)
+
+  if not blank.names.has(name) { fail Problem.not_listed(blank.label, name.join(" ")) }
+}
+
+fn add_nicknames(edit blank: Blank, line: Line) {
+  :nicknames(binding) = line.heading else panic("the line gives nicknames")
+  check_listed(blank, binding.name)
+  for entry in line.tokens.split_where(token => token == :mark('|')) {
+    if entry.is_empty() { fail Problem.empty_nickname }
+    blank.add_nickname(plain_words(entry) else fail Problem.bad_nickname, binding.name)
+  }
+}
+
+// Returns none if the line isn't a phrase.
 fn parse_phrase(line: Line, definitions: Definitions) -> Phrase? {
   claim if succeeds and result is some(phrase) { phrase.line == line.number }
 
@@ -196,6 +211,22 @@ fn defining_lines(lines: [Line]) -> Map<Symbol, Line> {
     }
 
     found[symbol] = copy line
+  }
+
+  found
+}
+
+// Gathers each blank's lines of nicknames.
+fn nickname_lines(lines: [Line], defining: Map<Symbol, Line>) -> Map<Symbol, List<Line>> {
+  var found = Map<Symbol, List<Line>>()
+  for line in lines {
+    :nicknames(binding) = line.heading else continue
+    symbol = Symbol.blank(binding.label)
+    if not defining.has(symbol) {
+      fail BadLine { line: line.number, problem: :undefined(symbol.spelling()) }
+    }
+
+    found.get_or_insert(symbol, []).push(line)
   }
 
   found
@@ -258,11 +289,21 @@ fn parse_definitions(all_lines: [Line]) -> Definitions {
   order = in_order_of_use(lines)
   proof an_order_rules_out_loops(all_lines, lines, order)
 
+  nicknames = nickname_lines(all_lines, lines)
   var definitions: Definitions = Map()
   for symbol in order {
     line = lines[symbol]
     definitions[symbol] = parse_definition(symbol, line.tokens, definitions) catch problem {
       fail BadLine { line: line.number, problem }
+    }
+
+    // A blank gets its nicknames now, so that the blanks which list it take them too.
+    if nicknames.get(symbol) is some(given) and edit definitions[symbol] is :blank(shared) {
+      for other in given {
+        shared.edit_value(blank => add_nicknames(edit blank, other)) catch problem {
+          fail BadLine { line: other.number, problem }
+        }
+      }
     }
   }
 

@@ -53,7 +53,7 @@ fn before_comment(line: Str) -> Text {
 }
 
 test "wherever a # stands, it's in a comment, before a digit, or refused at its line" {
-  line = each("go priority 1: [a] <b>", `{c} = d | 1..2`, "<e> = (f|g)", "")
+  line = each("go priority 1: [a] <b>", `{c} = d | 1..2`, "<e> = (f|g)", `{c = d} = h`, "")
   hash = each("#", " #", "\u{a0}#", "#2#", "# #")
   for after in ["", " ", "\t", "#", "0", "9", "/", ":", "x", "٢", "²", " 2"] {
     for at in 0..=line.size {
@@ -287,6 +287,91 @@ test "a sentence fills each blank at most once" {
   expect parse(definitions + `<both> = <there> <there>`) fails BadLine {
     line: 3,
     problem: :filled_twice("room"),
+  }
+}
+
+// The names with which these words fill `{a}`.
+fn names_for(lines: [Str], said: Str) -> List<Text> {
+  ways = parse("go: \{a}\n{lines.join("\n")}")[0].pattern.ways_to_match(words.split(said))
+  ways.map(fillings => fillings[0].name.join(" ")).sorted()
+}
+
+test "a nickname's name is written on the list, in a range, or through another blank" {
+  name = each("living room", "7:30", "50", "hall", "lamp #2", "5 %", "= =")
+  lists = [`{a} = Living Room | 7:30 | 0..100 | {b} | lamp #2 | 5% | = =`, `{b} = hall`]
+  heading = each("\{a = {name}} =", "\{A={name}}=", "\{ a  =  “{unicode.upper(name)}!” } =")
+  expect names_for(
+    ["{heading} My Spot, | there", lists[0], lists[1]],
+    each("my spot", "there", name),
+  ) == [name]
+}
+
+test "a name's nicknames add up, and a repeat or the name itself changes nothing" {
+  lines = [`{a = hall} = lobby | hall | lobby`, `{a} = hall | den`, `{a = hall} = foyer | lobby`]
+  expect names_for(lines, each("hall", "lobby", "foyer")) == ["hall"]
+}
+
+test "a blank takes the nicknames of those that it lists, and not the other way round" {
+  lines = [`{c = hall} = lobby`, `{b = hall} = foyer`, `{b} = {c}`, `{c} = hall`]
+  expect names_for(lines + [`{a} = {b}`], each("lobby", "foyer")) == ["hall"]
+  expect names_for(lines + [`{a} = hall`], each("lobby", "foyer")).is_empty()
+  expect names_for([`{a} = hall`, `{b} = {a}`, `{b = hall} = foyer`], "foyer").is_empty()
+}
+
+test "a nickname may stand for several names, and nicknames don't chain" {
+  lines = [`{a} = hall | den`, `{a = hall} = den | in`, `{a = den} = snug | in`]
+  expect names_for(lines, each("den", "in")) == ["den", "hall"]
+  expect names_for(lines, "snug") == ["den"]
+}
+
+test "nicknames need a defined blank, and a name that's on its list" {
+  lists = "\{a} = living room | 0..9\n\{b} = \{a} | hall\n\{a = living room} = lounge\n<c> = x\n"
+  expect complaint(lists + `{c = x} = y`) == `5: {c} isn't defined`
+  expect complaint(lists + `{a = ?} = y`) == "5: expected a name after `\{a =`"
+  expect complaint(lists + `{b = lounge} = y`) == `5: "lounge" isn't a name on the list of {b}`
+  name = each("attic", "living", "lounge", "hall", "10", "05", "0..9")
+  expect complaint("{lists}\{a = {name}} = y") == "5: \"{name}\" isn't a name on the list of \{a}"
+}
+
+test "an empty or malformed nickname is refused at its line" {
+  start = "\{a} = x\n<b> = y\n\{a = x} ="
+  expect complaint("{start} {each("", "?", "y |", "| y", "y || z")}")
+    == "3: a nickname has no words"
+  malformed = each(
+    "[the] y",
+    "(y | z)",
+    "y[s]",
+    "y)",
+    "<b>",
+    `{a}`,
+    `{a = x}`,
+    `{`,
+    "1..3",
+    "y 1..3",
+    "3..1",
+    "1.. 3",
+  )
+  expect complaint("{start} z | {malformed}")
+    == "3: a nickname is plain words, with no brackets, range, part or blank"
+  expect parse("{start} {each("y, z", "y;z")}") fails BadLine {
+    line: 3,
+    problem: :comma_between_names,
+  }
+}
+
+test "a line of nicknames has one blank and one name, and then an equals sign" {
+  expect complaint(each(`{a = x} y`, `{a = x}: y`, `{a = x} {a = x} = y`)) == "1: expected `=`"
+  expect complaint(each(`{a = x = y`, `{a = x | y} = z`, `{a = {b}} = z`)) == "1: expected `}`"
+  expect parse(each(`{= x} = y`, `{a b = x} = y`, `<a = x> = y`)) fails BadLine {
+    line: 1,
+    problem: :bad_label(_),
+  }
+}
+
+test "a blank can't be given a name inside a pattern or a list" {
+  expect parse("\{a} = x\n{each("go:", "<b> =", `{b} =`)} \{a = x}") fails BadLine {
+    line: 2,
+    problem: :bad_label("a = x"),
   }
 }
 

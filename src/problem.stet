@@ -21,6 +21,10 @@ pub type Problem =
   | bad_range
   | misplaced_range
   | filled_twice(label: Text)
+  | no_name(label: Text)
+  | not_listed(label: Text, name: Text)
+  | empty_nickname
+  | bad_nickname
 
 pub fn Problem.message(self) -> Text {
   match self {
@@ -45,5 +49,9 @@ pub fn Problem.message(self) -> Text {
     :misplaced_range => "a range can only be in a blank's list, as in `\{level} = 0..100`"
     :filled_twice(label) =>
       "\{{label}} could be filled twice: define `\{other} = \{{label}}` for one"
+    :no_name(label) => "expected a name after `\{{label} =`"
+    :not_listed(label, name) => "\"{name}\" isn't a name on the list of \{{label}}"
+    :empty_nickname => "a nickname has no words"
+    :bad_nickname => "a nickname is plain words, with no brackets, range, part or blank"
   }
 }

@@ -1,6 +1,7 @@
 // Splits a phrase file into lines, and each line into a heading and the tokens of its pattern.
 import scan
 import unicode
+import ./pattern { Binding }
 import ./problem { BadLine, Problem }
 import ./words { Word }
 
@@ -17,7 +18,7 @@ pub fn Symbol.spelling(self) -> Text {
 // Each number in a range becomes a name, so a slip such as 0..1000000000 would use up the memory.
 pub type RangeEnd = Int where 0 <= it <= 9999
 
-pub type Heading = phrase(action: Text, priority: Int) | definition(Symbol)
+pub type Heading = phrase(action: Text, priority: Int) | definition(Symbol) | nicknames(Binding)
 pub type Token = word(Word) | mark(Char) | symbol(Symbol) | range(low: RangeEnd, high: RangeEnd)
 pub data Line { number: Int, heading: Heading, tokens: List<Token> }
 
@@ -49,6 +50,20 @@ fn parse_symbol(edit input: scan.Scanner) -> Symbol? {
   if input.eat("<") { return :part(parse_label_before(edit input, '>')) }
   if input.eat("\{") { return :blank(parse_label_before(edit input, '}')) }
   none
+}
+
+// Returns none, and reads nothing, unless the start of a `{BLANK = NAME}` comes next.
+fn parse_binding(edit input: scan.Scanner) -> Binding? {
+  var ahead = copy input
+  if not ahead.eat("\{") { return none }
+  (before, some(after)) = ahead.eat_chars_while(c => not is_mark(c)).cut('=') else return none
+  if not ahead.eat("}") { fail Problem.missing('}') }
+  input = ahead
+
+  label = parse_label(before.trim())
+  name = words.split(after)
+  if name.is_empty() { fail Problem.no_name(label) }
+  Binding { label, name }
 }
 
 fn parse_phrase_heading(text: Str) -> Heading {
@@ -105,6 +120,11 @@ fn parse_tokens(text: Str) -> List<Token> {
 }
 
 fn parse_heading(edit input: scan.Scanner) -> Heading {
+  if parse_binding(edit input) is some(binding) {
+    if not input.eat_token("=") { fail Problem.missing('=') }
+    return :nicknames(binding)
+  }
+
   if parse_symbol(edit input) is some(symbol) {
     if not input.eat_token("=") { fail Problem.missing('=') }
     return :definition(symbol)
@@ -132,12 +152,14 @@ fn has_broken_range(entry: Str) -> Bool {
     and not words.split(entry).any(word => word.contains(".."))
 }
 
-// Finds the mistakes in a blank's list that can't be seen once its punctuation has been dropped.
-fn check_list(text: Str) {
+// Some mistakes in a list of names can't be seen once its punctuation has been dropped.
+fn parse_list(text: Str) -> List<Token> {
   for entry in text.split('|') {
     if has_comma_between_names(entry) { fail Problem.comma_between_names }
     if has_broken_range(entry) { fail Problem.bad_range }
   }
+
+  parse_tokens(text)
 }
 
 // "hall #upstairs" could be a name, or a name and a note. Only a digit shows that a # is in a word.
@@ -150,8 +172,16 @@ fn parse_line(number: Int, text: Str) -> Line {
 
   var input = scan.new(text)
   heading = parse_heading(edit input)
-  if heading is :definition(:blank(_)) { check_list(input.rest) }
-  Line { number, heading, tokens: parse_tokens(input.rest) }
+  tokens = match heading {
+    :phrase(_, _) | :definition(:part(_)) => parse_tokens(input.rest)
+    :definition(:blank(_)) => parse_list(input.rest)
+    // Advice on how to write a range or a bracket would mislead, since a nickname can have neither.
+    :nicknames(_) => parse_list(input.rest) catch problem {
+      fail if problem is :comma_between_names { problem } else { Problem.bad_nickname }
+    }
+  }
+
+  Line { number, heading, tokens }
 }
 
 // Within a line, a comment's # has to stand alone, so that "lamp #2" can be a name.
