@@ -3,7 +3,7 @@
 import random { Rng }
 
 // A sentence, and what it fills each blank with, as sorted entries such as "x=a b". `marked` is
-// the sentence as it's explained, where a name is one piece, such as "{x = a b}".
+// the sentence as it's explained, where a name is one piece, such as "{x = a b (1)}".
 pub data Saying { words: List<Text>, blanks: List<Text>, marked: List<Text> = [] }
 
 pub data Taught { line: Int, action: Text, priority: Int, sayings: List<Saying> }
@@ -11,6 +11,9 @@ pub data Book { file: Text, phrases: List<Taught> }
 
 // A pattern as it's written, all that it can say, and the labels of its blanks.
 data Written { text: Text, sayings: List<Saying>, labels: List<Text> = [] }
+
+// Some words that fill a blank, and the name that they fill it with.
+data Spelling { said: List<Text>, name: List<Text> }
 
 // The model compares every two sentences, so a phrase with more than this is drawn again.
 const most_sayings = 150
@@ -39,36 +42,57 @@ type Author {
   rng: Rng,
   definitions: List<Text> = [],
   blanks: List<Written> = [],
+  spellings: Map<Text, List<Spelling>> = Map(),  // for each blank's label
   parts: List<Written> = [],
 }
 
-// Returns what stands between two bars in a blank's list, and the names that it gives.
-fn Author.entry(edit self) -> (Text, List<List<Text>>) {
+// Returns what stands between two bars in a blank's list, and what that lets one say.
+fn Author.entry(edit self) -> (Text, List<Spelling>) {
   match @rng.below(6) {
     0 => {
       low = @rng.between(0, 2)
       high = @rng.between(low, 2)
-      var names = List<List<Text>>()
-      for number in low..=high { names.push(["{number}"]) }
-      ("{low}..{high}", names)
+      var numbers = List<Spelling>()
+      for number in low..=high {
+        numbers.push(Spelling { said: ["{number}"], name: ["{number}"] })
+      }
+
+      ("{low}..{high}", numbers)
     }
     1 if not @blanks.is_empty() => {
       other = @blanks[@rng.below(@blanks.size)]
-      (other.text, other.sayings.map(saying => saying.words))
+      (other.text, @spellings[other.labels[0]])
     }
     else => {
       name = random_words(edit @rng, [1, 2, 4][@rng.below(3)])
-      (name.join(" "), [name])
+      (name.join(" "), [Spelling { said: name, name }])
     }
   }
+}
+
+fn Author.name_for(edit self, label: Str) -> List<Text> {
+  @spellings[label][@rng.below(@spellings[label].size)].name
+}
+
+// With so few words, a nickname is often a repeat, another name, or given to two names.
+fn Author.give_nicknames(edit self, label: Str) {
+  name = @name_for(label)
+  nicknames = List.filled_by(@rng.between(1, 2), _ => random_words(edit @rng, 3))
+  listed = nicknames.map(said => said.join(" ")).join(" | ")
+  @definitions.push("\{{label} = {name.join(" ")}} = {listed}")
+  for said in nicknames { @spellings[label].push(Spelling { said, name }) }
 }
 
 fn Author.define_blank(edit self, label: Str) {
   entries = List.filled_by(@rng.between(1, 4), _ => @entry())
   @definitions.push("\{{label}} = {entries.map(entry => entry.0).join(" | ")}")
-  sayings = Set.of(entries.flat_map(entry => entry.1)).map(name => {
-    said = name.join(" ")
-    Saying { words: name, blanks: ["{label}={said}"], marked: ["\{{label} = {said}}"] }
+  @spellings[label] = entries.flat_map(entry => entry.1)
+  while @rng.chance(0.3) { @give_nicknames(label) }
+
+  sayings = Set.of(@spellings[label]).map(spelling => {
+    (said, name) = (spelling.said.join(" "), spelling.name.join(" "))
+    shown = if said == name { name } else { "{name} ({said})" }
+    Saying { words: spelling.said, blanks: ["{label}={name}"], marked: ["\{{label} = {shown}}"] }
   })
 
   @blanks.push(Written { text: "\{{label}}", sayings, labels: [label] })
