@@ -1,5 +1,5 @@
 // Finds a shortest sentence that two patterns share, by walking their word graphs side by side.
-import ./pattern { Filling }
+import ./pattern { Binding, Filling, Name }
 import ./word_graph { Edge, Fill, NodeId, WordGraph, filled_after }
 import ./words { Word }
 
@@ -32,13 +32,32 @@ fn Difference.after(self, left: Fill?, right: Fill?) -> Difference? {
   }
 }
 
+fn preset_name(graph: WordGraph, presets: [Binding], label: Int) -> read Name? {
+  presets.first_where(preset => graph.labels.get(preset.label) == label)?.name
+}
+
+fn is_preset(graph: WordGraph, presets: [Binding], fill: Fill) -> Bool {
+  preset_name(graph, presets, fill.label) is some(name) and graph.names.get(name) == fill.name
+}
+
+// Do the walks differ at the end, once presets have filled the blank for those that didn't?
+fn Difference.remains(self, graph: WordGraph, question: Question) -> Bool {
+  match self {
+    :differ => true
+    :unfilled(label) => preset_name(graph, question.left_presets, label)
+      != preset_name(graph, question.right_presets, label)
+    :only_left(fill) => not is_preset(graph, question.right_presets, fill)
+    :only_right(fill) => not is_preset(graph, question.left_presets, fill)
+  }
+}
+
 // Where the two walks stand after the same words, and everywhere that the avoided patterns could.
 data State { left: NodeId, right: NodeId, difference: Difference, avoided: List<NodeId> }
 
-fn State.is_goal(self) -> Bool {
+fn State.is_goal(self, graph: WordGraph, question: Question) -> Bool {
   @left == word_graph.end
     and @right == word_graph.end
-    and @difference is not :unfilled(_)
+    and @difference.remains(graph, question)
     and not @avoided.has(word_graph.end)
 }
 
@@ -154,6 +173,8 @@ pub data Question {
   right: NodeId,
   differences: List<Difference>,  // each way in which their meanings might come to differ
   avoided: List<NodeId> = [],     // the starts of other patterns, which mustn't match the sentence
+  left_presets: List<Binding> = [],
+  right_presets: List<Binding> = [],
 }
 
 // A sentence, two ways to fill blanks with it, and a blank that they may fill differently.
@@ -163,7 +184,9 @@ pub data Example { sentence: List<Word>, left: List<Filling>, right: List<Fillin
 pub spec fn answers(graph: WordGraph, question: Question, example: Example) -> Bool {
   graph.finishes(example.sentence, example.left, question.left, 0, 0)
     and graph.finishes(example.sentence, example.right, question.right, 0, 0)
-    and any difference in question.differences { will_differ(graph, difference, example, 0, 0) }
+    and any difference in question.differences {
+      will_differ(graph, question, difference, example, 0, 0)
+    }
     and not any node in question.avoided { graph.may_end(node, example.sentence, 0) }
 }
 
@@ -187,7 +210,7 @@ pub fn shortest(graph: WordGraph, question: Question) -> List<Word>? {
     invariant identical(search.graph, graph) and search.has_searched(question, index)
 
     proof nothing_shorter_is_missed(search, question, index)
-    if search.states.key_at(index).is_goal() { return search.sentence_to(index) }
+    if search.states.key_at(index).is_goal(graph, question) { return search.sentence_to(index) }
     search.expand(index)
     index += 1
   }

@@ -1,4 +1,5 @@
 import ./phrases
+import ./words
 
 const blanks = """
   \{room} = living room | living room corner | guest room | hall
@@ -38,4 +39,44 @@ test "graphs are compared without listing their sentences" {
   many = "(a | b) ".repeat(100)
   expect shared("{many} x", "{many} y") is none
   expect shared(many, "b ".repeat(100)) == "b ".repeat(100).trim()
+}
+
+// Each side is a pattern, and the room that it presets, if any.
+fn differing(left: (Str, Str?), right: (Str, Str?)) -> Text? {
+  var graph = WordGraph()
+  book = phrases.parse("a: {left.0}\na: {right.0}\n{blanks}")
+  starts = book.map(phrase => graph.add(phrase.pattern))
+  var question = Question {
+    left: starts[0],
+    right: starts[1],
+    differences: [:unfilled(graph.label_number("room"))],
+  }
+
+  if left.1 is some(name) {
+    question.left_presets.push(Binding { label: "room", name: words.split(name) })
+  }
+
+  if right.1 is some(name) {
+    question.right_presets.push(Binding { label: "room", name: words.split(name) })
+  }
+
+  shortest(graph, question).map(sentence => sentence.join(" "))
+}
+
+test "a preset differs from another name, and from none" {
+  expect differing(("go", "hall"), ("go", "hall")) is none
+  expect differing(("go", "hall"), ("go", "guest room")) == "go"
+  expect differing(("go", "hall"), ("go", none)) == "go"
+  expect differing(("go", none), ("go", "hall")) == "go"
+}
+
+test "a preset is compared with the name that the other pattern is told" {
+  expect differing((`go {room}`, none), ("go hall", "hall")) is none
+  expect differing(("go hall", "hall"), (`go {room}`, none)) is none
+  expect differing((`go {room}`, "guest room"), ("go hall", "guest room")) == "go hall"
+  expect differing(("go hall", "guest room"), (`go {room}`, "guest room")) == "go hall"
+}
+
+test "presets make no difference where both patterns are told a name" {
+  expect differing((`go {room}`, "hall"), (`go [{room}]`, "guest room")) is none
 }

@@ -102,7 +102,7 @@ spec fn Search.has_searched(self, question: Question, index: Size) -> Bool {
     and @has_all_skips()
     and every difference in question.differences { @has_start(question, difference) }
     and every i in 0..index {
-      not @states.key_at(i).is_goal() and every word: Word { @has_steps(i, word) }
+      not @states.key_at(i).is_goal(@graph, question) and every word: Word { @has_steps(i, word) }
     }
 }
 
@@ -118,24 +118,31 @@ pub spec fn next_filling(fillings: [Filling], filled: Int, label: Text) -> Filli
   }
 }
 
+// The name that a walk will give this blank, from filling `filled` on, or failing that by a preset.
+pub spec fn next_name(fillings: [Filling], filled: Int, presets: [Binding], label: Text) -> Name? {
+  if next_filling(fillings, filled, label) is some(filling) { return filling.name }
+  presets.first_where(preset => preset.label == label)?.name
+}
+
 // Will the two walks mean different things, once they've made the rest of their fillings?
 pub spec fn will_differ(
   graph: WordGraph,
+  question: Question,
   difference: Difference,
   example: Example,
   left_filled: Int,
   right_filled: Int,
 ) -> Bool {
-  left = next_filling(example.left, left_filled, example.label)
-  right = next_filling(example.right, right_filled, example.label)
+  left = next_name(example.left, left_filled, question.left_presets, example.label)
+  right = next_name(example.right, right_filled, question.right_presets, example.label)
   watched = graph.labels.get(example.label)
   match difference {
     :differ => true
-    :unfilled(label) => watched == label and left?.name != right?.name
-    :only_left(fill) => watched == fill.label
-      and not (right is some(other) and graph.names.get(other.name) == fill.name)
-    :only_right(fill) => watched == fill.label
-      and not (left is some(other) and graph.names.get(other.name) == fill.name)
+    :unfilled(label) => watched == label and left != right
+    :only_left(fill) =>
+      watched == fill.label and not (right is some(name) and graph.names.get(name) == fill.name)
+    :only_right(fill) =>
+      watched == fill.label and not (left is some(name) and graph.names.get(name) == fill.name)
   }
 }
 
@@ -145,6 +152,7 @@ spec data Walk { filled: Int, steps: Int }
 // Is this state on the example's way, after `used` of its words?
 spec fn is_on_the_way(
   graph: WordGraph,
+  question: Question,
   example: Example,
   state: State,
   used: Size,
@@ -155,7 +163,7 @@ spec fn is_on_the_way(
     and graph.finishes_in(
       right.steps, example.sentence, example.right, state.right, used, right.filled,
     )
-    and will_differ(graph, state.difference, example, left.filled, right.filled)
+    and will_differ(graph, question, state.difference, example, left.filled, right.filled)
     and not any node in state.avoided { graph.may_end(node, example.sentence, used) }
 }
 
@@ -165,6 +173,7 @@ spec fn Search.is_still_within(self, index: Size, words: Int) -> Bool {
 
 proof fn a_step_keeps_the_difference(
   graph: WordGraph,
+  question: Question,
   example: Example,
   state: State,
   used: Size,
@@ -173,12 +182,13 @@ proof fn a_step_keeps_the_difference(
   right: Edge,
   right_filled: Int,
 ) {
-  require will_differ(graph, state.difference, example, left_filled, right_filled)
+  require will_differ(graph, question, state.difference, example, left_filled, right_filled)
   require graph.can_take(left, example.sentence, example.left, state.left, used, left_filled)
   require graph.can_take(right, example.sentence, example.right, state.right, used, right_filled)
   claim state.difference.after(left.fill, right.fill) is some(difference)
     and will_differ(
       graph,
+      question,
       difference,
       example,
       filled_after(left, left_filled),
@@ -198,7 +208,7 @@ proof fn walks_reach_the_queue(
 ) {
   decreases max(left.steps, 0) + max(right.steps, 0)
   require search.has_searched(question, index), search.has_within(state, used)
-  require is_on_the_way(search.graph, example, state, used, left, right)
+  require is_on_the_way(search.graph, question, example, state, used, left, right)
   claim search.is_still_within(index, example.sentence.size)
 
   graph = search.graph
@@ -240,7 +250,7 @@ proof fn walks_reach_the_queue(
   }
 
   if used == sentence.size {
-    prove if left.steps == 0 and right.steps == 0 { state.is_goal() }
+    prove if left.steps == 0 and right.steps == 0 { state.is_goal(graph, question) }
 
     return
   }
@@ -269,7 +279,9 @@ proof fn walks_reach_the_queue(
       }
     }
   } by {
-    a_step_keeps_the_difference(graph, example, state, used, a, left.filled, b, right.filled)
+    a_step_keeps_the_difference(
+      graph, question, example, state, used, a, left.filled, b, right.filled,
+    )
     next_left = Walk { filled: filled_after(a, left.filled), steps: left.steps - 1 }
     next_right = Walk { filled: filled_after(b, right.filled), steps: right.steps - 1 }
     prove every next: State {
@@ -319,7 +331,7 @@ proof fn nothing_shorter_is_missed(search: Search, question: Question, index: Si
                 0,
                 0,
               )
-              and will_differ(search.graph, state.difference, example, 0, 0)
+              and will_differ(search.graph, question, state.difference, example, 0, 0)
               and every node in state.avoided { search.graph.ends_within(node, question.avoided) } {
             search.is_still_within(index, example.sentence.size)
           }
