@@ -1,8 +1,8 @@
 // Finds the sentences that mean two things. The word graphs only propose a sentence, and the proved
 // matcher has to confirm it before it's reported. That they leave none out is proved.
-import ./meaning { Reading, is_ambiguous, is_best, is_reading, mean_the_same, reads }
-import ./overlap { Difference, Example, Question, answers, next_filling }
-import ./pattern { Filling, has_distinct_labels }
+import ./meaning { Reading, gives, is_ambiguous, is_best, is_reading, mean_the_same, reads }
+import ./overlap { Difference, Example, Question, answers, next_filling, next_name }
+import ./pattern { Filling, Name, has_distinct_labels }
 import ./phrases { Phrase, are_in_order }
 import ./word_graph { NodeId, WordGraph }
 import ./words { Word }
@@ -136,15 +136,19 @@ fn label_numbers(edit graph: WordGraph, phrase: Phrase) -> List<Int> {
 fn question_for(book: [Phrase], compiled: Compiled, pair: Pair) -> Question {
   claim asks_about(result, book, compiled, pair) and result.avoided.is_empty()
 
-  differences: List<Difference> = if book[pair.first].action != book[pair.second].action {
-    [:differ]
-  } else {
-    (compiled.labels[pair.first] + compiled.labels[pair.second]).map(
-      label => Difference.unfilled(label)
-    )
+  (left, right) = (compiled.starts[pair.first], compiled.starts[pair.second])
+  if book[pair.first].action != book[pair.second].action {
+    return Question { left, right, differences: [:differ] }
   }
 
-  Question { left: compiled.starts[pair.first], right: compiled.starts[pair.second], differences }
+  labels = compiled.labels[pair.first] + compiled.labels[pair.second]
+  Question {
+    left,
+    right,
+    differences: labels.map(label => Difference.unfilled(label)),
+    left_presets: book[pair.first].presets,
+    right_presets: book[pair.second].presets,
+  }
 }
 
 fn start_of(book: [Phrase], compiled: Compiled, reading: Reading) -> NodeId {

@@ -401,6 +401,80 @@ test "a nickname for a name that isn't listed is refused, though it's unused" wi
   })
 }
 
+test "a reading shows the presets that it used, and what's said wins over them" with scenarios {
+  file = [
+    `{room} = bedroom | hall`,
+    `{level} = 0..100`,
+    `{time} = 7:30 | 8:00`,
+    `room_level {room = bedroom} {level = 10}: bedtime [in the {room}]`,
+    `alarm {time=7:30} priority 1: wake me [at {time}]`,
+  ]
+  requests = ["bedtime", "bedtime in the hall", "wake me", "wake me at 8:00"]
+  with_tool(() => {
+    expect run_on(file, "match book", requests) == printed(0, [
+      `understood: "bedtime"`,
+      `  room_level {room = bedroom} {level = 10} (line 4): bedtime`,
+      `understood: "bedtime in the hall"`,
+      `  room_level {level = 10} (line 4): bedtime in the {room = hall}`,
+      `understood: "wake me"`,
+      `  alarm {time = 7:30} (line 5, priority 1): wake me`,
+      `understood: "wake me at 8:00"`,
+      `  alarm (line 5, priority 1): wake me at {time = 8:00}`,
+    ])
+  })
+}
+
+test "readings agree whether a name was said, nicknamed or preset" with scenarios {
+  file = [
+    `{room} = hall | all`,
+    `{lamp} = desk lamp | floor lamp`,
+    `{lamp = desk lamp} = desk`,
+    `room_off: {room} lights off`,
+    `room_off {room = all}: all lights off | good night`,
+    `lamp_on: turn on the {lamp} [lamp]`,
+  ]
+  with_tool(() => {
+    expect run_on(file, "check book") == printed(0, ["3 phrases, no collisions"])
+    expect run_on(file, "match book", ["all lights off", "turn on the desk lamp"]).exit_code == 0
+  })
+}
+
+test "a preset collides with another name for its blank" with scenarios {
+  file = [
+    `{room} = hall | kitchen`,
+    `room_on {room = hall}: lights on [in the {room}]`,
+    `room_on {room = hall}: lights on [in the (hall | kitchen)]`,
+    `room_off {room = hall}: good night`,
+    `room_off {room = kitchen} priority 1: good night`,
+  ]
+  with_tool(() => {
+    expect run_on(file, "check book") == printed(1, [
+      `ambiguous: "lights on in the kitchen"`,
+      `  room_on (line 2): lights on in the {room = kitchen}`,
+      `  room_on {room = hall} (line 3): lights on in the kitchen`,
+      "",
+      `settled: "good night"`,
+      `  room_off {room = hall} (line 4): good night`,
+      `  room_off {room = kitchen} (line 5, priority 1): good night`,
+      `  room_off (line 5) has a higher priority`,
+      "",
+      `4 phrases, 2 collisions: 1 ambiguous, 1 settled`,
+    ])
+  })
+}
+
+test "a preset can't be a nickname" with scenarios {
+  file = [
+    `{room} = hall | living room`,
+    `{room = living room} = lounge`,
+    `room_off {room = lounge}: movie time`,
+  ]
+  with_tool(() => {
+    expect run_on(file, "match book movie time")
+      == refused(`book:3: "lounge" isn't a name on the list of {room}`)
+  })
+}
+
 test "the summary's counts have commas" {
   expect report.summary(1000, 1200, 34_000)
     == "1,000 phrases, 35,200 collisions: 1,200 ambiguous, 34,000 settled"

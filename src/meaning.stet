@@ -1,10 +1,16 @@
 // Decides what a request means, given all the phrases.
-import ./pattern { Filling, matches }
+import ./pattern { Binding, Filling, Name, matches }
 import ./phrases { Phrase }
 import ./words { Word }
 
-// One way in which one phrase matches a sentence.
-pub data Reading { line: Int, action: Text, priority: Int, fillings: List<Filling> }
+// One way in which one phrase matches a sentence. It has all the phrase's presets, used or not.
+pub data Reading {
+  line: Int,
+  action: Text,
+  presets: List<Binding>,
+  priority: Int,
+  fillings: List<Filling>,
+}
 
 pub type Verdict =
   | unknown
@@ -14,6 +20,7 @@ pub type Verdict =
 pub spec fn reads(phrase: Phrase, sentence: [Word], reading: Reading) -> Bool {
   reading.line == phrase.line
     and reading.action == phrase.action
+    and reading.presets == phrase.presets
     and reading.priority == phrase.priority
     and matches(phrase.pattern, sentence, reading.fillings)
 }
@@ -29,15 +36,21 @@ pub spec fn is_best(book: [Phrase], sentence: [Word], reading: Reading) -> Bool 
   }
 }
 
-// A meaning is an action, and a name for each of some blanks. Where the names stand doesn't matter.
+// Does the reading fill this blank with this name? What's said wins over a preset.
+pub spec fn gives(reading: Reading, label: Text, name: Name) -> Bool {
+  if any filling in reading.fillings { filling.label == label } {
+    any filling in reading.fillings { filling.label == label and filling.name == name }
+  } else {
+    any preset in reading.presets { preset.label == label and preset.name == name }
+  }
+}
+
+// A meaning is an action, and a name for each of some blanks. Where the names stand doesn't matter,
+// and nor does whether they were said, nicknamed or preset.
 pub spec fn mean_the_same(a: Reading, b: Reading) -> Bool {
-  a.action == b.action
-    and every x in a.fillings {
-      any y in b.fillings { x.label == y.label and x.name == y.name }
-    }
-    and every y in b.fillings {
-      any x in a.fillings { x.label == y.label and x.name == y.name }
-    }
+  a.action == b.action and every label: Text {
+    every name: Name { gives(a, label, name) == gives(b, label, name) }
+  }
 }
 
 // Does the request have two meanings that no priority settles?
@@ -49,23 +62,46 @@ pub spec fn is_ambiguous(book: [Phrase], request: [Word]) -> Bool {
   }
 }
 
-fn Reading.fills(self, wanted: Filling) -> Bool {
-  @fillings.any(filling => filling.label == wanted.label and filling.name == wanted.name)
+pub fn Reading.uses(self, preset: Binding) -> Bool {
+  not @fillings.any(filling => filling.label == preset.label)
+}
+
+fn Reading.fills(self, label: Text, name: Name) -> Bool {
+  claim result == gives(self, label, name)
+
+  @fillings.any(filling => filling.label == label and filling.name == name)
+    or @presets.any(preset => preset.label == label and preset.name == name and @uses(preset))
+}
+
+// Does the other reading have each name that this one gives a blank?
+fn Reading.is_within(self, other: Reading) -> Bool {
+  claim result == every label: Text {
+    every name: Name {
+      if gives(self, label, name) { gives(other, label, name) }
+    }
+  }
+
+  @fillings.all(filling => other.fills(filling.label, filling.name))
+    and @presets.all(preset => not @uses(preset) or other.fills(preset.label, preset.name))
 }
 
 pub fn Reading.agrees_with(self, other: Reading) -> Bool {
   claim result == mean_the_same(self, other)
 
-  @action == other.action
-    and @fillings.all(filling => other.fills(filling))
-    and other.fillings.all(filling => @fills(filling))
+  @action == other.action and @is_within(other) and other.is_within(self)
 }
 
 pub fn readings_of(phrase: Phrase, sentence: [Word]) -> List<Reading> {
   claim every reading: Reading { result.has(reading) == reads(phrase, sentence, reading) }
 
   phrase.pattern.ways_to_match(sentence).map(fillings => {
-    Reading { line: phrase.line, action: phrase.action, priority: phrase.priority, fillings }
+    Reading {
+      line: phrase.line,
+      action: phrase.action,
+      presets: phrase.presets,
+      priority: phrase.priority,
+      fillings,
+    }
   })
 }
 

@@ -11,16 +11,26 @@ part proofs/phrases
 pub type Phrase {
   pub readonly line: Int,
   pub readonly action: Text,
+  pub readonly presets: List<Binding>,
   pub readonly priority: Int,
   pub readonly pattern: Pattern,
   pub readonly blank_labels: List<Text>,
 }
   // The search for collisions watches just these labels, and takes each to be filled at most once.
-  claim every label: Text { @blank_labels.has(label) == has_blank(@pattern, label) }
-  claim not repeats_a_blank(@pattern)
+  claim every label: Text {
+    @blank_labels.has(label)
+      == (has_blank(@pattern, label) or any preset in @presets { preset.label == label })
+  }
+  claim not repeats_a_blank(@pattern) and not presets_a_blank_twice(@presets)
 
   // Silence triggers no action.
   claim not any fillings: List<Filling> { matches(@pattern, [], fillings) }
+
+pub spec fn presets_a_blank_twice(presets: [Binding]) -> Bool {
+  any j in 0..presets.size {
+    any i in 0..j { presets[i].label == presets[j].label }
+  }
+}
 
 // A reading names its phrase by the line, so no two phrases may have the same one.
 pub spec fn are_in_order(book: [Phrase]) -> Bool {
@@ -171,15 +181,40 @@ fn add_nicknames(edit blank: Blank, line: Line) {
   }
 }
 
+// Is the blank defined, with this name on its list?
+spec fn is_listed(binding: Binding, definitions: Definitions) -> Bool {
+  definitions.get(:blank(binding.label)) is some(:blank(blank)) and blank.names.has(binding.name)
+}
+
+// Fails unless each preset gives a different blank a name from its list.
+fn preset_labels(presets: [Binding], definitions: Definitions) -> Set<Text> {
+  claim succeeds
+    == (not presets_a_blank_twice(presets)
+      and every preset in presets { is_listed(preset, definitions) })
+  claim if succeeds {
+    every label: Text {
+      result.has(label) == any preset in presets { preset.label == label }
+    }
+  }
+
+  var labels = Set<Text>()
+  for preset in presets {
+    check_listed(look_up_blank(definitions, preset.label), preset.name)
+    if not labels.add(preset.label) { fail Problem.preset_twice(preset.label) }
+  }
+
+  labels
+}
+
 // Returns none if the line isn't a phrase.
 fn parse_phrase(line: Line, definitions: Definitions) -> Phrase? {
   claim if succeeds and result is some(phrase) { phrase.line == line.number }
 
-  :phrase(action, priority) = line.heading else return none
+  :phrase(action, presets, priority) = line.heading else return none
   whole = parse_pattern(line.tokens, definitions)
   if not whole.ways_to_match([]).is_empty() { fail Problem.all_optional }
-  labels = blank_labels(whole).into_list()
-  Phrase { line: line.number, action, priority, pattern: whole, blank_labels: labels }
+  labels = blank_labels(whole).union(preset_labels(presets, definitions)).into_list()
+  Phrase { line: line.number, action, presets, priority, pattern: whole, blank_labels: labels }
 }
 
 // Is `used` written in a line that defines `user`?
@@ -311,9 +346,12 @@ fn parse_definitions(all_lines: [Line]) -> Definitions {
 }
 
 pub spec fn has_phrase_of(book: [Phrase], line: Line) -> Bool {
-  :phrase(action, priority) = line.heading else return true
+  :phrase(action, presets, priority) = line.heading else return true
   any phrase in book {
-    phrase.line == line.number and phrase.action == action and phrase.priority == priority
+    phrase.line == line.number
+      and phrase.action == action
+      and phrase.presets == presets
+      and phrase.priority == priority
   }
 }
 
@@ -322,7 +360,7 @@ pub fn parse(file: Str) -> List<Phrase> {
   // A pattern that refers to itself, directly or through others, is rejected.
   claim if syntax.parse_lines(file) returns parsed and has_a_loop(parsed) { fails }
 
-  // No phrase is dropped, or given another action or priority.
+  // No phrase is dropped, or given another action or priority, or other presets.
   claim if succeeds and syntax.parse_lines(file) returns parsed {
     every line in parsed { has_phrase_of(result, line) }
   }

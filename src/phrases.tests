@@ -53,7 +53,14 @@ fn before_comment(line: Str) -> Text {
 }
 
 test "wherever a # stands, it's in a comment, before a digit, or refused at its line" {
-  line = each("go priority 1: [a] <b>", `{c} = d | 1..2`, "<e> = (f|g)", `{c = d} = h`, "")
+  line = each(
+    "go priority 1: [a] <b>",
+    `go {c = d}: a`,
+    `{c} = d | 1..2`,
+    "<e> = (f|g)",
+    `{c = d} = h`,
+    "",
+  )
   hash = each("#", " #", "\u{a0}#", "#2#", "# #")
   for after in ["", " ", "\t", "#", "0", "9", "/", ":", "x", "٢", "²", " 2"] {
     for at in 0..=line.size {
@@ -373,6 +380,50 @@ test "a blank can't be given a name inside a pattern or a list" {
     line: 2,
     problem: :bad_label("a = x"),
   }
+}
+
+const preset_lists = "\{room} = living room | \{more}\n\{more} = hall\n\{time} = 7:30 | 0..9\n"
+
+test "presets stand between the action and the priority, in the order written" {
+  heading = each(
+    `go {time = 7:30} {room = living room} priority 2`,
+    `GO{Time=7:30}{ room= Living  Room! }PRIORITY 2 `,
+  )
+  [phrase] = parse("{heading}: at 8:00\n{preset_lists}") else panic("the file has one phrase")
+  expect (phrase.action, phrase.priority) == ("go", 2)
+  expect phrase.presets == [
+    Binding { label: "time", name: ["7:30"] },
+    Binding { label: "room", name: ["living", "room"] },
+  ]
+  expect phrase.pattern == :sequence([:word("at"), :word("8:00")])
+}
+
+test "a preset needs a defined blank and a name on its list, once in a phrase" {
+  start = "{preset_lists}\{more = hall} = lobby\ngo"
+  expect complaint(start + ` {room = hall} {more = hall} {time = 9}: go`) == "accepted"
+  expect complaint(start + ` {lamp = hall}: go`) == `5: {lamp} isn't defined`
+  expect complaint(start + ` {room =}: go`) == "5: expected a name after `\{room =`"
+  name = each("attic", "living", "lobby", "7:30")
+  expect complaint("{start} \{room = {name}}: go \{room}")
+    == "5: \"{name}\" isn't a name on the list of \{room}"
+  expect complaint("{start} \{room = hall} \{time = 1} \{Room = {each("hall", "living room")}}: go")
+    == `5: {room} is preset twice in this phrase`
+}
+
+test "a preset that's out of place or malformed is refused" {
+  heading = each(
+    `go priority 1 {room = hall}`,
+    `go priority {room = hall} 1`,
+    `go {time = 1} priority 1 {room = hall}`,
+    `go {time = 1} {room}`,
+  )
+  expect complaint("{heading}: go\n{preset_lists}")
+    == "1: a preset is written `\{BLANK = NAME}`, after the action and before any priority"
+  expect parse(
+    each(`go on {room = hall}: go`, `g{room = hall}o: go`, `go {room}: go`)
+  ) fails BadLine { line: 1, problem: :spaced_action }
+  expect complaint(`go {room = hall: go`) == "1: expected `}`"
+  expect parse(`go {time = 7:30} go`) fails BadLine { line: 1, problem: :bad_heading }
 }
 
 const example: Str = embed "../examples/home.phrases"

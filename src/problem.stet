@@ -25,6 +25,8 @@ pub type Problem =
   | not_listed(label: Text, name: Text)
   | empty_nickname
   | bad_nickname
+  | bad_preset
+  | preset_twice(label: Text)
 
 pub fn Problem.message(self) -> Text {
   match self {
@@ -53,5 +55,7 @@ pub fn Problem.message(self) -> Text {
     :not_listed(label, name) => "\"{name}\" isn't a name on the list of \{{label}}"
     :empty_nickname => "a nickname has no words"
     :bad_nickname => "a nickname is plain words, with no brackets, range, part or blank"
+    :bad_preset => "a preset is written `\{BLANK = NAME}`, after the action and before any priority"
+    :preset_twice(label) => "\{{label}} is preset twice in this phrase"
   }
 }

@@ -20,7 +20,9 @@ fn with_blanks_marked(sentence: [Word], reading: Reading) -> Text {
 
 fn explain(sentence: [Word], reading: Reading) -> Text {
   priority = if reading.priority == 0 { "" } else { ", priority {reading.priority}" }
-  "{reading.action} (line {reading.line}{priority}): {with_blanks_marked(sentence, reading)}"
+  used = reading.presets.filter(preset => reading.uses(preset))
+  presets = used.map(preset => " \{{preset.label} = {preset.name.join(" ")}}").join("")
+  "{reading.action}{presets} (line {reading.line}{priority}): {with_blanks_marked(sentence, reading)}"
 }
 
 fn answer(label: Str, request: [Word], best: [Reading], outranked: [Reading]) -> List<Text> {

@@ -18,7 +18,11 @@ pub fn Symbol.spelling(self) -> Text {
 // Each number in a range becomes a name, so a slip such as 0..1000000000 would use up the memory.
 pub type RangeEnd = Int where 0 <= it <= 9999
 
-pub type Heading = phrase(action: Text, priority: Int) | definition(Symbol) | nicknames(Binding)
+pub type Heading =
+  | phrase(action: Text, presets: List<Binding>, priority: Int)
+  | definition(Symbol)
+  | nicknames(Binding)
+
 pub type Token = word(Word) | mark(Char) | symbol(Symbol) | range(low: RangeEnd, high: RangeEnd)
 pub data Line { number: Int, heading: Heading, tokens: List<Token> }
 
@@ -66,16 +70,39 @@ fn parse_binding(edit input: scan.Scanner) -> Binding? {
   Binding { label, name }
 }
 
-fn parse_phrase_heading(text: Str) -> Heading {
+fn parse_action_and_priority(text: Str) -> (Text, Int) {
   match unicode.words(text) {
-    [action] => :phrase(parse_label(action), 0)
+    [action] => (parse_label(action), 0)
     [action, keyword, number] if unicode.equals_no_case(keyword, "priority") => {
       priority = number.to_int() else fail Problem.bad_priority
-      :phrase(parse_label(action), priority)
+      (parse_label(action), priority)
     }
     [] => fail Problem.bad_heading
     else => fail Problem.spaced_action
   }
+}
+
+const colon_or_brace = ascii_set(":\{")
+
+// A preset may have a colon, as in `{time = 7:30}`, so the heading ends at the first one after
+// them.
+fn parse_phrase_heading(edit input: scan.Scanner) -> Heading {
+  before = input.eat_until_one_of(colon_or_brace)
+  var presets = List<Binding>()
+  while parse_binding(edit input) is some(preset) {
+    presets.push(preset)
+    input.skip_while(" ")
+  }
+
+  after = input.eat_until(':')
+  if not input.eat(":") { fail Problem.bad_heading }
+
+  has_presets = not presets.is_empty()
+  if has_presets and after.has('{') { fail Problem.bad_preset }
+  (action, priority) =
+    parse_action_and_priority([before, after].join(if has_presets { " " } else { "" }))
+  if has_presets and unicode.words(before).size > 1 { fail Problem.bad_preset }
+  :phrase(action, presets, priority)
 }
 
 // "light[s]" and "{hour}:{minute}" each look like one word, but would be read as two.
@@ -130,9 +157,7 @@ fn parse_heading(edit input: scan.Scanner) -> Heading {
     return :definition(symbol)
   }
 
-  text = input.eat_until(':')
-  if not input.eat(":") { fail Problem.bad_heading }
-  parse_phrase_heading(text)
+  parse_phrase_heading(edit input)
 }
 
 // "kitchen, hall" would pass for one name. A name may have one comma, in a number such as "1,000".
@@ -173,7 +198,7 @@ fn parse_line(number: Int, text: Str) -> Line {
   var input = scan.new(text)
   heading = parse_heading(edit input)
   tokens = match heading {
-    :phrase(_, _) | :definition(:part(_)) => parse_tokens(input.rest)
+    :phrase(_, _, _) | :definition(:part(_)) => parse_tokens(input.rest)
     :definition(:blank(_)) => parse_list(input.rest)
     // Advice on how to write a range or a bracket would mislead, since a nickname can have neither.
     :nicknames(_) => parse_list(input.rest) catch problem {

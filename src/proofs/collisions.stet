@@ -24,11 +24,13 @@ spec fn asks_about(question: Question, book: [Phrase], compiled: Compiled, pair:
     and if a.action != b.action {
       question.differences.has(:differ)
     } else {
-      every index, labels in compiled.labels {
-        if index == pair.first or index == pair.second {
-          every label in labels { question.differences.has(:unfilled(label)) }
+      question.left_presets == a.presets
+        and question.right_presets == b.presets
+        and every index, labels in compiled.labels {
+          if index == pair.first or index == pair.second {
+            every label in labels { question.differences.has(:unfilled(label)) }
+          }
         }
-      }
     }
     and every start in question.avoided {
       any index in 0..book.size {
@@ -134,6 +136,7 @@ proof fn an_avoided_sentence_is_settled(
         reads(phrase, sentence, Reading {
           line: phrase.line,
           action: phrase.action,
+          presets: phrase.presets,
           priority: phrase.priority,
           fillings,
         })
