@@ -37,6 +37,12 @@ test "two phrases of one action collide only where they fill a blank differently
   expect outline([`a: {x} 2`, `a: 2 {x}`, blanks]).is_empty()
 }
 
+test "a phrase collides with itself if words may fill a blank or leave it to another preset" {
+  room = `{room} = hall | den`
+  expect outline([`on {room = hall}: on ({room} | den)`, room]) == ["1 and 1: on den"]
+  expect outline([`on {room = den}: on ({room} | den)`, room]).is_empty()
+}
+
 test "names that share a middle word aren't mixed up" {
   dim = "\{room} = big guest room | small guest bath\ndim: dim \{room}"
   name = each("big guest room", "small guest bath")

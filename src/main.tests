@@ -556,7 +556,7 @@ test "check prints each of the model's collisions, and counts them" (seed: u32) 
 
     noun = if total == 1 { "collision" } else { "collisions" }
     counts = "{total} {noun}: {ambiguous} ambiguous, {total - ambiguous} settled"
-    expect blocks == ["5 phrases, {if total == 0 { "no collisions" } else { counts }}\n"]
+    expect blocks == ["6 phrases, {if total == 0 { "no collisions" } else { counts }}\n"]
     expect result.exit_code == if ambiguous > 0 { 1 } else { 0 }
   })
 }

@@ -53,10 +53,25 @@ test "one action is ambiguous if its blanks can be filled in two ways" {
     == "ambiguous [1, 2] over []"
 }
 
+test "a preset belongs to its own phrase, and a priority alone settles a difference" {
+  room = `{room} = hall | den`
+  expect outline([`on {room = hall}: go`, `on: go`, room], "go") == "ambiguous [1, 2] over []"
+  expect outline([`on {room = hall}: den`, `on: {room}`, room], "den") == "ambiguous [1, 2] over []"
+  expect outline([`on {room = hall} priority 1: den`, `on: {room}`, room], "den") == "1 over [2]"
+}
+
+test "presets agree in any order, and an unused one makes no difference" {
+  lists = "\{x} = 1..2\n\{y} = \{x}"
+  expect outline([`a {x = 1} {y = 2}: go`, `a {y = 2} {x = 1}: go`, lists], "go") == "1 over []"
+  expect outline([`a {x = 1}: {x}`, `a {x = 2}: {x}`, `a: {x}`, lists], "1") == "1 over []"
+}
+
 // Writes a meaning as the model does.
 fn spelled(reading: Reading) -> Text {
   blanks = reading.fillings.map(filling => "{filling.label}={filling.name.join(" ")}")
-  "{reading.action} {blanks.sorted().join(",")}"
+  used = reading.presets.filter(preset => reading.uses(preset))
+  presets = used.map(preset => "{preset.label}={preset.name.join(" ")}")
+  "{reading.action} {(blanks + presets).sorted().join(",")}"
 }
 
 test "a request means what the model says" (seed: u32) {

@@ -6,7 +6,15 @@ import random { Rng }
 // the sentence as it's explained, where a name is one piece, such as "{x = a b (1)}".
 pub data Saying { words: List<Text>, blanks: List<Text>, marked: List<Text> = [] }
 
-pub data Taught { line: Int, action: Text, priority: Int, sayings: List<Saying> }
+// `presets` has entries like a saying's `blanks`, in the order written.
+pub data Taught {
+  line: Int,
+  action: Text,
+  presets: List<Text>,
+  priority: Int,
+  sayings: List<Saying>,
+}
+
 pub data Book { file: Text, phrases: List<Taught> }
 
 // A pattern as it's written, all that it can say, and the labels of its blanks.
@@ -136,6 +144,27 @@ fn Author.pattern(edit self, depth: Int, filled: [Text]) -> Written {
   }
 }
 
+fn Author.presets(edit self) -> List<Text> {
+  var labels = @spellings.keys().filter(_ => @rng.chance(0.15))
+  @rng.shuffle(edit labels)
+  labels.map(label => "{label}={@name_for(label).join(" ")}")
+}
+
+// One sentence of a phrase as plain words, whose blanks are all preset as that phrase fills them.
+fn Author.echo(edit self, phrase: Taught, line: Int) -> Taught {
+  saying = phrase.sayings[@rng.below(phrase.sayings.size)]
+  Taught {
+    ..phrase,
+    line,
+    presets: saying.blanks + phrase.used_presets(saying),
+    sayings: [Saying { words: saying.words, blanks: [], marked: saying.words }],
+  }
+}
+
+fn in_braces(presets: [Text]) -> Text {
+  presets.map(preset => " \{{preset.replace("=", " = ")}}").join("")
+}
+
 pub fn random_book(seed: Int) -> Book {
   var author = Author { rng: random.new(seed) }, lines = List<Text>(), phrases = List<Taught>()
   for label in ["x", "y", "z"] { author.define_blank(label) }
@@ -147,25 +176,42 @@ pub fn random_book(seed: Int) -> Book {
 
     action = ["on", "off"][author.rng.below(2)]
     priority = [0, 0, 0, 0, 1, 1, -1, 5][author.rng.below(8)]
-    lines.push("{action} priority {priority}: {written.text}")
-    phrases.push(Taught { line: lines.size, action, priority, sayings: written.sayings })
+    presets = author.presets()
+    lines.push("{action}{in_braces(presets)} priority {priority}: {written.text}")
+    phrases.push(Taught { line: lines.size, action, presets, priority, sayings: written.sayings })
   }
+
+  // Presets that are drawn at random seldom agree with another phrase.
+  echo = author.echo(phrases[author.rng.below(phrases.size)], lines.size + 1)
+  said = echo.sayings[0].words.join(" ")
+  lines.push("{echo.action}{in_braces(echo.presets)} priority {echo.priority}: {said}")
+  phrases.push(echo)
 
   author.rng.shuffle(edit author.definitions)
   Book { file: (lines + author.definitions).join("\n"), phrases }
 }
 
+fn Taught.used_presets(self, saying: Saying) -> List<Text> {
+  @presets.filter(preset => not saying.blanks.any(blank => blank.cut('=').0 == preset.cut('=').0))
+}
+
+fn Taught.meaning_of(self, saying: Saying) -> Text {
+  "{@action} {(saying.blanks + @used_presets(saying)).sorted().join(",")}"
+}
+
 pub fn Taught.meanings(self, sentence: [Text]) -> Set<Text> {
   sayings = @sayings.filter(saying => saying.words == sentence)
-  Set.of(sayings.map(saying => "{@action} {saying.blanks.join(",")}"))
+  Set.of(sayings.map(saying => @meaning_of(saying)))
 }
 
 // What's printed for each way in which the phrase says this sentence.
 pub fn Taught.explanations(self, sentence: [Text]) -> List<Text> {
   priority = if @priority == 0 { "" } else { ", priority {@priority}" }
   sayings = @sayings.filter(saying => saying.words == sentence)
-  Set.of(sayings.map(saying => "{@action} (line {@line}{priority}): {saying.marked.join(" ")}"))
-    .keys()
+  Set.of(sayings.map(saying => {
+    presets = in_braces(@used_presets(saying))
+    "{@action}{presets} (line {@line}{priority}): {saying.marked.join(" ")}"
+  })).keys()
 }
 
 pub fn Book.top_priority(self, sentence: [Text]) -> Int? {
@@ -191,9 +237,7 @@ pub fn Book.outranked_meanings(self, sentence: [Text]) -> Set<Text> {
 // Every sentence to which the two phrases give different meanings.
 pub fn colliding_sentences(a: Taught, b: Taught) -> List<List<Text>> {
   a.sayings
-    .filter(x => b.sayings.any(y => {
-      x.words == y.words and (a.action != b.action or x.blanks != y.blanks)
-    }))
+    .filter(x => b.sayings.any(y => { x.words == y.words and a.meaning_of(x) != b.meaning_of(y) }))
     .map(saying => saying.words)
 }
 
