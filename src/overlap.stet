@@ -173,8 +173,8 @@ pub data Question {
   right: NodeId,
   differences: List<Difference>,  // each way in which their meanings might come to differ
   avoided: List<NodeId> = [],     // the starts of other patterns, which mustn't match the sentence
-  left_presets: List<Binding> = [],
-  right_presets: List<Binding> = [],
+  left_presets: [Binding] = [],
+  right_presets: [Binding] = [],
 }
 
 // A sentence, two ways to fill blanks with it, and a blank that they may fill differently.

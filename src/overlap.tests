@@ -41,23 +41,23 @@ test "graphs are compared without listing their sentences" {
   expect shared(many, "b ".repeat(100)) == "b ".repeat(100).trim()
 }
 
+fn room_preset(room: Str?) -> List<Binding> {
+  name = room else return []
+  [Binding { label: "room", name: words.split(name) }]
+}
+
 // Each side is a pattern, and the room that it presets, if any.
 fn differing(left: (Str, Str?), right: (Str, Str?)) -> Text? {
   var graph = WordGraph()
   book = phrases.parse("a: {left.0}\na: {right.0}\n{blanks}")
   starts = book.map(phrase => graph.add(phrase.pattern))
-  var question = Question {
+  (left_presets, right_presets) = (room_preset(left.1), room_preset(right.1))
+  question = Question {
     left: starts[0],
     right: starts[1],
     differences: [:unfilled(graph.label_number("room"))],
-  }
-
-  if left.1 is some(name) {
-    question.left_presets.push(Binding { label: "room", name: words.split(name) })
-  }
-
-  if right.1 is some(name) {
-    question.right_presets.push(Binding { label: "room", name: words.split(name) })
+    left_presets,
+    right_presets,
   }
 
   shortest(graph, question).map(sentence => sentence.join(" "))
