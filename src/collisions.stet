@@ -1,8 +1,8 @@
 // Finds the sentences that mean two things. The word graphs only propose a sentence, and the proved
 // matcher has to confirm it before it's reported. That they leave none out is proved.
 import ./meaning { Reading, gives, is_ambiguous, is_best, is_reading, mean_the_same, reads }
-import ./overlap { Difference, Example, Question, answers, next_filling, next_name }
-import ./pattern { Filling, Name, has_distinct_labels }
+import ./overlap { Difference, Example, Question, answers, next_binding, next_filling }
+import ./pattern { Binding, Filling, Name, has_distinct_labels }
 import ./phrases { Phrase, are_in_order }
 import ./word_graph { NodeId, WordGraph }
 import ./words { Word }

@@ -133,7 +133,21 @@ fn after_blank(blank: Frozen<Blank>, sentence: [Word], from: Progress) -> Set<Pr
     said = sentence[from.used..last + 1]
     if blank.names.has(said) { ends.add(from.after_filling(blank.label, said, last + 1)) }
     names = blank.nicknames.get(said) else continue
-    for name in names { ends.add(from.after_filling(blank.label, name, last + 1)) }
+    spec before = ends
+    for name in names {
+      invariant every to: Progress {
+        ends.has(to)
+          == (before.has(to) or any other in names {
+            not _rest.has(other)
+              and to.used == last + 1
+              and to.fillings
+                == from.fillings
+                  + [Filling { label: blank.label, name: other, start: from.used, end: to.used }]
+          })
+      }
+
+      ends.add(from.after_filling(blank.label, name, last + 1))
+    }
   }
 
   ends

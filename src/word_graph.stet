@@ -135,9 +135,30 @@ fn WordGraph.connect_names(edit self, blank: Frozen<Blank>, from: NodeId, to: No
 
   _ = @label_number(blank.label)
   var node_after: SharedNodes = Map()
-  for name in blank.names { @connect_name(blank, name, name, from, to, edit node_after) }
+  for name in blank.names {
+    invariant every other in blank.names {
+      _rest.has(other) or @spells_name(blank.label, other, other, from, to)
+    }
+
+    @connect_name(blank, name, name, from, to, edit node_after)
+  }
+
+  spec named = self
   for said, names in blank.nicknames {
-    for name in names { @connect_name(blank, said, name, from, to, edit node_after) }
+    invariant @keeps_names_of(named, blank.label, from, to)
+    invariant every other, others in blank.nicknames {
+      _rest.has(other) or every name in others { @spells_name(blank.label, other, name, from, to) }
+    }
+
+    spec before = self
+    for name in names {
+      invariant @keeps_names_of(before, blank.label, from, to)
+      invariant every other in names {
+        _rest.has(other) or @spells_name(blank.label, said, other, from, to)
+      }
+
+      @connect_name(blank, said, name, from, to, edit node_after)
+    }
   }
 }
 

@@ -53,6 +53,27 @@ proof fn next_filling_is_the_only_one(fillings: [Filling], filled: Int, label: T
   if filled < fillings.size { next_filling_is_the_only_one(fillings, filled + 1, label) }
 }
 
+proof fn next_binding_is_what_is_given(
+  phrase: Phrase,
+  sentence: List<Word>,
+  reading: Reading,
+  label: Text,
+) {
+  require reads(phrase, sentence, reading)
+  claim every name: Name {
+    gives(reading, label, name)
+      == (next_binding(reading.fillings, 0, phrase.presets, label) is some(next)
+        and next.name == name)
+  }
+
+  claim if next_binding(reading.fillings, 0, phrase.presets, label) is not none {
+    phrase.blank_labels.has(label)
+  }
+
+  pattern.blanks_are_filled_once(phrase.pattern, sentence, reading.fillings)
+  next_filling_is_the_only_one(reading.fillings, 0, label)
+}
+
 spec fn has_answer(graph: WordGraph, question: Question, sentence: [Word]) -> Bool {
   any example: Example {
     example.sentence == sentence and answers(graph, question, example)
@@ -82,28 +103,17 @@ proof fn two_meanings_are_an_answer(
   if a.action != b.action { return }
 
   // For one action, the example has to watch a blank that the two readings fill differently.
-  pattern.blanks_are_filled_once(a.pattern, sentence, first.fillings)
-  pattern.blanks_are_filled_once(b.pattern, sentence, second.fillings)
-  prove every x in first.fillings {
-    if not any y in second.fillings { x.label == y.label and x.name == y.name } {
-      has_answer(graph, question, sentence)
+  prove every label: Text {
+    every name: Name {
+      if gives(first, label, name) != gives(second, label, name) {
+        has_answer(graph, question, sentence)
+      }
     }
   } by {
-    next_filling_is_the_only_one(first.fillings, 0, x.label)
-    next_filling_is_the_only_one(second.fillings, 0, x.label)
-    prove a.blank_labels.has(x.label)
-    prove answers(graph, question, Example { ..example, label: x.label })
-  }
-
-  prove every y in second.fillings {
-    if not any x in first.fillings { x.label == y.label and x.name == y.name } {
-      has_answer(graph, question, sentence)
-    }
-  } by {
-    next_filling_is_the_only_one(first.fillings, 0, y.label)
-    next_filling_is_the_only_one(second.fillings, 0, y.label)
-    prove b.blank_labels.has(y.label)
-    prove answers(graph, question, Example { ..example, label: y.label })
+    next_binding_is_what_is_given(a, sentence, first, label)
+    next_binding_is_what_is_given(b, sentence, second, label)
+    prove a.blank_labels.has(label) or b.blank_labels.has(label)
+    prove answers(graph, question, Example { ..example, label })
   }
 }
 

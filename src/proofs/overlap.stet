@@ -119,9 +119,17 @@ pub spec fn next_filling(fillings: [Filling], filled: Int, label: Text) -> Filli
 }
 
 // The name that a walk will give this blank, from filling `filled` on, or failing that by a preset.
-pub spec fn next_name(fillings: [Filling], filled: Int, presets: [Binding], label: Text) -> Name? {
-  if next_filling(fillings, filled, label) is some(filling) { return filling.name }
-  presets.first_where(preset => preset.label == label)?.name
+pub spec fn next_binding(
+  fillings: [Filling],
+  filled: Int,
+  presets: [Binding],
+  label: Text,
+) -> Binding? {
+  if next_filling(fillings, filled, label) is some(filling) {
+    return Binding { label, name: filling.name }
+  }
+
+  presets.first_where(preset => preset.label == label)
 }
 
 // Will the two walks mean different things, once they've made the rest of their fillings?
@@ -133,16 +141,16 @@ pub spec fn will_differ(
   left_filled: Int,
   right_filled: Int,
 ) -> Bool {
-  left = next_name(example.left, left_filled, question.left_presets, example.label)
-  right = next_name(example.right, right_filled, question.right_presets, example.label)
+  left = next_binding(example.left, left_filled, question.left_presets, example.label)
+  right = next_binding(example.right, right_filled, question.right_presets, example.label)
   watched = graph.labels.get(example.label)
   match difference {
     :differ => true
-    :unfilled(label) => watched == label and left != right
-    :only_left(fill) =>
-      watched == fill.label and not (right is some(name) and graph.names.get(name) == fill.name)
-    :only_right(fill) =>
-      watched == fill.label and not (left is some(name) and graph.names.get(name) == fill.name)
+    :unfilled(label) => watched == label and left?.name != right?.name
+    :only_left(fill) => watched == fill.label
+      and not (right is some(other) and graph.names.get(other.name) == fill.name)
+    :only_right(fill) => watched == fill.label
+      and not (left is some(other) and graph.names.get(other.name) == fill.name)
   }
 }
 
