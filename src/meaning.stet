@@ -1,5 +1,5 @@
 // Decides what a request means, given all the phrases.
-import ./pattern { Binding, Filling, Name, matches }
+import ./pattern { Binding, Filling, Name, is_whole, matches }
 import ./phrases { Phrase }
 import ./words { Word }
 
@@ -43,6 +43,28 @@ pub spec fn gives(reading: Reading, label: Text, name: Name) -> Bool {
   } else {
     any preset in reading.presets { preset.label == label and preset.name == name }
   }
+}
+
+// However a blank is filled, it has just one name, which was said whole or is one of the presets.
+// `phrases.parse` claims that those are on their lists.
+pub proof fn a_blank_has_one_whole_name(
+  phrase: Phrase,
+  sentence: [Word],
+  reading: Reading,
+  label: Text,
+  name: Name,
+) {
+  require reads(phrase, sentence, reading), gives(reading, label, name)
+  claim every other: Name {
+    if gives(reading, label, other) { other == name }
+  }
+
+  claim phrase.presets.has(Binding { label, name }) or any filling in reading.fillings {
+    filling.label == label and filling.name == name and is_whole(filling, phrase.pattern, sentence)
+  }
+
+  pattern.names_stay_whole(phrase.pattern, sentence, reading.fillings)
+  pattern.blanks_are_filled_once(phrase.pattern, sentence, reading.fillings)
 }
 
 // A meaning is an action, and a name for each of some blanks. Where the names stand doesn't matter,

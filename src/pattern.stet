@@ -37,6 +37,9 @@ pub fn Blank.add_name(edit self, take name: Name) {
 pub fn Blank.add_nickname(edit self, said: [Word], name: Name) {
   proved require @names.has(name)
 
+  // A nickname never counts as a name.
+  claim @names == old @names
+
   @most_words = max(@most_words, said.size)
   @nicknames.get_or_insert(said, Set()).add(name)
 }

@@ -186,6 +186,10 @@ spec fn is_listed(binding: Binding, definitions: Definitions) -> Bool {
   definitions.get(:blank(binding.label)) is some(:blank(blank)) and blank.names.has(binding.name)
 }
 
+spec fn has_listed_presets(phrase: Phrase, definitions: Definitions) -> Bool {
+  every preset in phrase.presets { is_listed(preset, definitions) }
+}
+
 // Fails unless each preset gives a different blank a name from its list.
 fn preset_labels(presets: [Binding], definitions: Definitions) -> Set<Text> {
   claim succeeds
@@ -208,7 +212,9 @@ fn preset_labels(presets: [Binding], definitions: Definitions) -> Set<Text> {
 
 // Returns none if the line isn't a phrase.
 fn parse_phrase(line: Line, definitions: Definitions) -> Phrase? {
-  claim if succeeds and result is some(phrase) { phrase.line == line.number }
+  claim if succeeds and result is some(phrase) {
+    phrase.line == line.number and has_listed_presets(phrase, definitions)
+  }
 
   :phrase(action, presets, priority) = line.heading else return none
   whole = parse_pattern(line.tokens, definitions)
@@ -363,6 +369,13 @@ pub fn parse(file: Str) -> List<Phrase> {
   // No phrase is dropped, or given another action or priority, or other presets.
   claim if succeeds and syntax.parse_lines(file) returns parsed {
     every line in parsed { has_phrase_of(result, line) }
+  }
+
+  // A preset's name is on its blank's list.
+  claim if succeeds {
+    any parse_definitions(_) returned definitions {
+      every phrase in result { has_listed_presets(phrase, definitions) }
+    }
   }
 
   claim if succeeds { are_in_order(result) }
