@@ -8,15 +8,19 @@ Build it with `stet build -o tmp/phrases`.
 ## Writing phrases
 This is from [examples/home.phrases](examples/home.phrases):
 
-    {room} = kitchen | hall | living room | guest room | reading nook | reading
+    {room} = kitchen | hall | bedroom | living room | guest room | reading nook | reading
     {lamp} = reading light | desk lamp
-    {level} = 0..100 | half | full
+    {level} = 0..100
     <turn> = [please] (turn | switch)
 
     room_level: set [the] {room} [light | lights] to {level} [% | percent]
     dim_room: <turn> the {room} (light | lights) down
     dim_lamp: <turn> the {lamp} down [a bit]
     lamp_on priority 1: <turn> on the {lamp}
+    room_level {room = bedroom} {level = 10}: bedtime [in the {room}]
+
+    {room = living room} = lounge | front room
+    {level = 50} = half
 
 | Write | For |
 |-|-|
@@ -25,6 +29,8 @@ This is from [examples/home.phrases](examples/home.phrases):
 | `[please]` | optional words |
 | `(turn \| switch)` | alternatives |
 | `{room}` | a blank. `{room} = …` lists its names, ranges within `0..9999`, and other blanks |
+| `{room = living room} = …` | nicknames, which are other ways to say that name |
+| `action {room = hall}: …` | a preset, which fills the blank if the sentence doesn't |
 | `<turn>` | a part that's shared. `<turn> = …` gives it any pattern |
 | `# …` | a comment |
 
@@ -44,6 +50,28 @@ U+2066 to U+2069 and U+FEFF. So they never split a word, and a line with nothing
 invisible characters, other scripts' punctuation (`。`, `।`, `؟`) and the Turkish dotless ı still make
 words differ, so phrases that differ only in those ways aren't reported as colliding.
 
+## Nicknames and presets
+In `{BLANK = NAME}`, NAME has to be on that blank's list: written there, in a range, or through another
+blank. A nickname doesn't count as NAME. It can't stand inside a pattern.
+
+A nickname is plain words, with no brackets, range, part or blank. Said whole where the blank stands,
+it fills the blank with its name. Its line may be anywhere in the file, and several lines for one name
+add up. A blank that lists another takes that one's nicknames too, but not the other way round. If a
+nickname is given to two names, or is another name on the list, those words have two meanings.
+
+A phrase's presets come after its action and before any priority, one at most for each blank. What you
+say wins over a preset, and the pattern needn't have the blank at all. A preset belongs to its own
+phrase, and not to the action's others.
+
+A reading shows the presets that it used after its action, and a nickname after its name:
+
+    $ tmp/phrases match examples/home.phrases bedtime in the lounge
+    understood: "bedtime in the lounge"
+      room_level {level = 10} (line 17): bedtime in the {room = living room (lounge)}
+
+Whether a name was said, nicknamed or preset makes no difference to the meaning. Readings with the same
+action and names agree, and aren't a collision.
+
 ## Finding collisions
 `check` prints a shortest sentence for each pair of phrases that collide. They collide if a sentence
 gives two different actions, or one action with its blanks filled in two ways.
@@ -58,7 +86,7 @@ gives two different actions, or one action with its blanks filled in two ways.
       dim_room (line 12): turn the {room = reading} light down
       dim_lamp (line 13): turn the {lamp = reading light} down
 
-    6 phrases, 2 collisions: 1 ambiguous, 1 settled
+    7 phrases, 2 collisions: 1 ambiguous, 1 settled
 
 "Settled" is only about that pair. If the phrases that outrank it tie with each other, the sentence is
 still ambiguous, and those phrases are reported as a pair of their own.
@@ -77,7 +105,7 @@ line, and 3 for an unknown request.
 ## What's proved, and what's tested
 The proofs are about runs that finish. They don't rule out a crash, or running out of time or memory.
 
-**Proved,** from the patterns as they were read and the request's words:
+**Proved,** from the patterns, nicknames and presets as they were read, and the request's words:
 - `check` finds every pair of phrases that collide, once and in the file's order. It gives a shortest
   sentence on which neither phrase is outranked, or if there's none, a shortest of all.
 - `check` exits with 0 just when no request at all would be ambiguous, and otherwise with 1.
@@ -87,15 +115,17 @@ The proofs are about runs that finish. They don't rule out a crash, or running o
 - An answer has a line for every outranked reading, and an ambiguous one for every tied reading too.
   A collision has a line for both of its readings, and if it's settled, its last line names a phrase
   with the top priority for that sentence.
-- A blank is only filled with a whole name from its list, whose words were said together.
+- A reading gives a blank at most one name. If that comes from the sentence, it's a whole name from
+  the blank's list, and its words or a nickname's were said together. Otherwise it's the phrase's preset.
 - A request's exit code is 0 just when it's understood, 1 when it's ambiguous and 3 when it's unknown.
   After several requests, the exit code is the highest of theirs.
 
 **Proved of reading a file,** from its lines as they were split into words, brackets and symbols:
 - A file is rejected if a part or a blank refers to itself, directly or through others. This relies
   on the claims of Stet's graph library.
-- If a file is accepted, none of its phrases is dropped, or given another action or priority. None
-  matches silence, and no sentence fills one of its blanks twice.
+- If a file is accepted, none of its phrases is dropped, or given another action, priority or presets.
+  None matches silence or presets a blank twice, and no sentence fills one of its blanks twice.
+- Each preset's name is on its blank's list, as that was read.
 
 **Checked on every run,** by the proved matcher: each reported collision matches both of its phrases,
 with different meanings, and is called settled just when a priority outranks one of them. If the
@@ -104,6 +134,7 @@ is only tested.
 
 **Only tested:**
 - Splitting text into words and lines, and turning brackets, parts, ranges and lists into patterns.
+- That each nickname in the file reaches its blank, and the blanks that list that one, and no others.
 - Finding comments, and refusing any other `#` that has no digit after it.
 - That the invisible characters listed above change nothing, in a file or a request.
 - That a good file is accepted, and what's said of a bad one, including which loop is shown.

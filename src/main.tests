@@ -28,6 +28,15 @@ test "a request is explained, with each blank" with scenarios {
   })
 }
 
+test "the example file has nicknames and a preset" with scenarios {
+  with_tool(() => {
+    expect run_command("match home bedtime in the lounge") == printed(0, [
+      `understood: "bedtime in the lounge"`,
+      `  room_level {level = 10} (line 17): bedtime in the {room = living room (lounge)}`,
+    ])
+  })
+}
+
 test "a request with two meanings is ambiguous, unless a priority settles it" with scenarios {
   with_tool(() => {
     expect run_command("match home turn the reading light down") == printed(1, [
@@ -62,7 +71,7 @@ test "with no words, each line of the input is a request" with scenarios {
       == printed(3, [
         "unknown: \"sing\u{fffd}[2j\"",
         `understood: "set hall to half"`,
-        `  room_level (line 11): set {room = hall} to {level = half}`,
+        `  room_level (line 11): set {room = hall} to {level = 50 (half)}`,
       ])
     expect run_command("match home", input: "") == CommandResult {}
     expect run_command("match home", input: [0xff]) == refused("a request isn't UTF-8")
@@ -112,7 +121,7 @@ test "check prints each collision, and fails if one is ambiguous" with scenarios
       `  dim_room (line 12): turn the {room = reading} light down`,
       `  dim_lamp (line 13): turn the {lamp = reading light} down`,
       "",
-      `6 phrases, 2 collisions: 1 ambiguous, 1 settled`,
+      `7 phrases, 2 collisions: 1 ambiguous, 1 settled`,
     ])
   })
 }
