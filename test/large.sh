@@ -35,3 +35,19 @@ awk 'BEGIN {
 }' > optional
 "$PROGRAM" check optional > out
 grep -qxF '2 phrases, no collisions' out
+
+# Each of 10,000 numbers has five nicknames, and 300 phrases preset one of the numbers. The last
+# phrase agrees with another by its preset, and the one before it doesn't.
+awk 'BEGIN {
+  print "{level} = 0..9999\ndim: dim to {level}"
+  for (i = 0; i < 50000; i++) print "{level = " i % 10000 "} = step " i
+  for (i = 0; i < 300; i++) print "dim {level = " i "}: scene " i
+  print "dim {level = 9998}: dim to step 49999\ndim {level = 9998}: dim to step 49998"
+}' > nicknames
+
+code=0
+"$PROGRAM" check nicknames > out || code=$?
+test "$code" = 1
+grep -qxF '  dim (line 2): dim to {level = 9999 (step 49999)}' out
+grep -qxF '303 phrases, 1 collision: 1 ambiguous, 0 settled' out
+"$PROGRAM" match nicknames dim to step 49998 > out
