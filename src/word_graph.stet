@@ -150,9 +150,7 @@ fn WordGraph.connect_names(edit self, blank: Frozen<Blank>, from: NodeId, to: No
       _rest.has(other) or every name in others { @spells_name(blank.label, other, name, from, to) }
     }
 
-    spec before = self
     for name in names {
-      invariant @keeps_names_of(before, blank.label, from, to)
       invariant every other in names {
         _rest.has(other) or @spells_name(blank.label, said, other, from, to)
       }

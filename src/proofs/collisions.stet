@@ -112,7 +112,6 @@ proof fn two_meanings_are_an_answer(
   } by {
     next_binding_is_what_is_given(a, sentence, first, label)
     next_binding_is_what_is_given(b, sentence, second, label)
-    prove a.blank_labels.has(label) or b.blank_labels.has(label)
     prove answers(graph, question, Example { ..example, label })
   }
 }
