@@ -131,7 +131,8 @@ fn WordGraph.connect_name(
 
 fn WordGraph.connect_names(edit self, blank: Frozen<Blank>, from: NodeId, to: NodeId) {
   proved require @may_join(:blank(blank), from, to)
-  claim @includes(old self) and @spells(:blank(blank), from, to)
+  claim @includes(old self)
+  claim @spells(:blank(blank), from, to)
 
   _ = @label_number(blank.label)
   var node_after: SharedNodes = Map()
