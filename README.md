@@ -52,7 +52,7 @@ words differ, so phrases that differ only in those ways aren't reported as colli
 
 ## Nicknames and presets
 In `{BLANK = NAME}`, NAME has to be on that blank's list: written there, in a range, or through another
-blank. A nickname doesn't count as NAME. It can't stand inside a pattern.
+blank. A nickname doesn't count as NAME. A pattern can't have a `{BLANK = NAME}`.
 
 A nickname is plain words, with no brackets, range, part or blank. Said whole where the blank stands,
 it fills the blank with its name. Its line may be anywhere in the file, and several lines for one name
@@ -150,7 +150,9 @@ A file's size has no limit.
 `check` compares every pair of phrases. When they all begin alike and have two blanks of 100 names,
 300 phrases take about 2 seconds, and 1,000 about 17. Long lists cost more: 300 phrases that share a
 range of 4,500 numbers take about 20 seconds, and two phrases of one action that swap two blanks of
-10,000 numbers take about 7.
+10,000 numbers take about 7. A nickname costs as much as another name, and a preset about as much as
+another blank. One nickname that's given to 10,000 names takes about 2 seconds for two phrases, and so
+do two phrases with 10,000 presets each.
 
 Parts are written out wherever they're used, so 22 parts that each double the next take over 1 GB.
 Brackets that are nested 100,000 deep can use up the stack, which stops the program with code 101.
