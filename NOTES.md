@@ -1,7 +1,10 @@
 # Notes
 
 ## Open questions about the spec
-None.
+- What if a phrase begins with a wake word, or one wake word begins another? The ticket says that a
+  wake word is passed over, but always doing so would break rule 4, and preferring one way to read the
+  request would break rule 3. So for now each way counts. With `wake = computer`, `pc_off: computer off`
+  and `all_off: off`, "computer off" is ambiguous until a priority settles it, and `check` says so.
 
 ## Rules that must always hold
 1. Every collision that I'm shown really matches both of its phrases.
@@ -16,7 +19,9 @@ None.
    answer, exit code or line number.
 9. However a blank gets filled, by a name, a nickname or a preset, it's with one whole name from its
    own list.
-10. `check` fails just when some request would be ambiguous, with nicknames and presets too.
+10. `check` fails just when some request would be ambiguous, with nicknames, presets and wake words too.
+11. Nothing is passed over but one whole wake word from my file, at the start of a request.
+12. A file with no wake line keeps its answers and its speed.
 
 ## Other rules
 The owner has decided these:
@@ -30,7 +35,8 @@ The owner has decided these:
 - A file's size has no limit. README.md says what large files cost.
 
 The rest are as built:
-- A shortest sentence is one with the fewest words said. Which of several is shown isn't promised.
+- A shortest sentence is one with the fewest words said, counting those of a wake word. Which of
+  several is shown isn't promised.
 - A pair of phrases is reported once, in the file's order. A sentence that no priority settles is
   shown if the pair has one, even if a third phrase settles a shorter one.
 - A longer name, or a phrase with fewer blanks, never wins by itself. Only a priority does.
@@ -38,7 +44,8 @@ The rest are as built:
 - Two phrases that give the same action and the same names agree, wherever the names stand. A blank
   that one fills, from the sentence or by a preset, and the other doesn't is a difference.
 - If several of a request's best readings agree, one is shown, and which isn't promised. So it may be
-  one that uses a nickname or a preset, though another says the name itself.
+  one that uses a nickname or a preset, though another says the name itself, or one that takes a wake
+  word for its phrase's own words, though another passes it over.
 - Nicknames don't chain. If `den` is a name, and also a nickname of `hall`, then the nicknames of `den`
   don't fill the blank with `hall`.
 - In `{BLANK = NAME}`, NAME is all that follows the first `=`. A preset needs no space around it.
@@ -52,7 +59,7 @@ The rest are as built:
 - A file is refused as a whole, with the line of one mistake, even if that's in an unused definition.
   Mistakes include a phrase whose every word is optional, an empty alternative, brackets inside a word
   (`light[s]`, `{hour}:{minute}`), and a range outside a blank's list.
-- Only `|` sets a blank's names or a name's nicknames apart, so a comma or a semicolon inside one is
+- Only `|` sets names, nicknames or wake words apart, so a comma or a semicolon inside one is
   refused. The exception is a single comma between digits, so `1,000` and `1,2` are each one name.
 - In a blank's list, two or more dots or `…` after a number have to be a range, written like `0..100`,
   with no spaces or leading zeros. For minutes, list `00 | 01 | …` and then `10..59`.
