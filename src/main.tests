@@ -484,6 +484,26 @@ test "a preset can't be a nickname" with scenarios {
   })
 }
 
+test "a wake line isn't counted as a phrase" with scenarios {
+  file = [
+    "wake = hey house | computer",
+    `{room} = kitchen | hall`,
+    `room_on: turn on the {room} light`,
+  ]
+  with_tool(() => {
+    expect run_on(file, "check book") == printed(0, ["1 phrase, no collisions"])
+  })
+}
+
+test "a bad wake word refuses the file" with scenarios {
+  with_tool(() => {
+    expect run_on(["all_off: lights off", "wake = [hey] house"], "match book lights off")
+      == refused("book:2: a wake word is plain words, with no brackets, range, part or blank")
+    expect run_on(["all_off: lights off", "", "wake = computer |"], "check book")
+      == refused("book:3: a wake word is empty: write one as in `wake = hey house | computer`")
+  })
+}
+
 test "the summary's counts have commas" {
   expect report.summary(1000, 1200, 34_000)
     == "1,000 phrases, 35,200 collisions: 1,200 ambiguous, 34,000 settled"

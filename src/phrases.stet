@@ -5,6 +5,7 @@ import ./pattern {
 }
 import ./problem { BadLine, Problem }
 import ./syntax { Line, Symbol, Token }
+import ./wake { WakeWords }
 
 part proofs/phrases
 
@@ -15,6 +16,7 @@ pub type Phrase {
   pub readonly priority: Int,
   pub readonly pattern: Pattern,
   pub readonly blank_labels: List<Text>,
+  pub readonly wake_words: Frozen<WakeWords>,  // the file's, which all its phrases share
 }
   // The search for collisions watches just these labels, and takes each to be filled at most once.
   claim every label: Text {
@@ -181,6 +183,26 @@ fn add_nicknames(edit blank: Blank, line: Line) {
   }
 }
 
+fn add_wake_words(edit wake_words: WakeWords, tokens: [Token]) {
+  for entry in tokens.split_where(token => token == :mark('|')) {
+    said = plain_words(entry) else fail Problem.bad_wake_word
+    if said.is_empty() { fail Problem.empty_wake_word }
+    wake_words.add(said)
+  }
+}
+
+fn parse_wake_words(lines: [Line]) -> WakeWords {
+  var wake_words = WakeWords()
+  for line in lines {
+    if line.heading is not :wake_words { continue }
+    add_wake_words(edit wake_words, line.tokens) catch problem {
+      fail BadLine { line: line.number, problem }
+    }
+  }
+
+  wake_words
+}
+
 // Is the blank defined, with this name on its list?
 spec fn is_listed(binding: Binding, definitions: Definitions) -> Bool {
   definitions.get(:blank(binding.label)) is some(:blank(blank)) and blank.names.has(binding.name)
@@ -211,7 +233,7 @@ fn preset_labels(presets: [Binding], definitions: Definitions) -> Set<Text> {
 }
 
 // Returns none if the line isn't a phrase.
-fn parse_phrase(line: Line, definitions: Definitions) -> Phrase? {
+fn parse_phrase(line: Line, definitions: Definitions, wake_words: Frozen<WakeWords>) -> Phrase? {
   claim if succeeds and result is some(phrase) {
     phrase.line == line.number and has_listed_presets(phrase, definitions)
   }
@@ -220,7 +242,15 @@ fn parse_phrase(line: Line, definitions: Definitions) -> Phrase? {
   whole = parse_pattern(line.tokens, definitions)
   if not whole.ways_to_match([]).is_empty() { fail Problem.all_optional }
   labels = blank_labels(whole).union(preset_labels(presets, definitions)).into_list()
-  Phrase { line: line.number, action, presets, priority, pattern: whole, blank_labels: labels }
+  Phrase {
+    line: line.number,
+    action,
+    presets,
+    priority,
+    pattern: whole,
+    blank_labels: labels,
+    wake_words,
+  }
 }
 
 // Is `used` written in a line that defines `user`?
@@ -382,12 +412,13 @@ pub fn parse(file: Str) -> List<Phrase> {
 
   lines = syntax.parse_lines(file)
   definitions = parse_definitions(lines)
+  wake_words = Frozen.of(parse_wake_words(lines))
   var book = List<Phrase>()
   for done, line in lines {
     invariant are_in_order(book)
       and every phrase in book { done > 0 and phrase.line <= lines[done - 1].number }
 
-    parsed = parse_phrase(line, definitions) catch problem {
+    parsed = parse_phrase(line, definitions, wake_words) catch problem {
       fail BadLine { line: line.number, problem }
     }
 

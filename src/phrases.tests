@@ -59,6 +59,7 @@ test "wherever a # stands, it's in a comment, before a digit, or refused at its 
     `{c} = d | 1..2`,
     "<e> = (f|g)",
     `{c = d} = h`,
+    "wake = i | j",
     "",
   )
   hash = each("#", " #", "\u{a0}#", "#2#", "# #")
@@ -424,6 +425,45 @@ test "a preset that's out of place or malformed is refused" {
   ) fails BadLine { line: 1, problem: :spaced_action }
   expect complaint(`go {room = hall: go`) == "1: expected `}`"
   expect parse(`go {time = 7:30} go`) fails BadLine { line: 1, problem: :bad_heading }
+}
+
+fn wake_words_of(lines: [Str]) -> List<Text> {
+  [phrase] = parse(lines.join("\n")) else panic("the file has one phrase")
+  phrase.wake_words.listed.map(said => said.join(" ")).sorted()
+}
+
+test "wake lines stand anywhere and add up, and a repeat changes nothing" {
+  lines = ["wake = hey house | hey house", "go: go", "wake = computer | Hey House # again"]
+  expect wake_words_of(lines) == ["computer", "hey house"]
+  expect wake_words_of(["go: go"]).is_empty()
+}
+
+test "a wake line has any case and spacing, and its words are written as a nickname's are" {
+  heading = each("wake = ", "WAKE=", "\t Wake\u{a0}=", "wake= ")
+  expect wake_words_of(["{heading}“Hey  House!”, | CAFE\u{301} #2|1,000 | 7:30 | 5%", "go: go"])
+    == ["1,000", "5 %", "7:30", "café #2", "hey house"]
+}
+
+test "an action, a part or a blank may still be called wake" {
+  line = each("wake: a = b", "wake priority 1: a", `wake {wake = a}: <wake>`, `wake{wake=a}: b`)
+  lines = [line, "<wake> = a", `{wake} = a`, `{wake = a} = b`]
+  expect wake_words_of(lines).is_empty() and parse(lines.join("\n"))[0].action == "wake"
+  expect parse(each("wake", "wake up = a", "wakes = a", "awake = a", "= a")) fails BadLine {
+    line: 1,
+    problem: :bad_heading,
+  }
+}
+
+test "an empty or malformed wake word is refused at its line, even with no phrases" {
+  start = "\{a} = x\n<b> = y\nwake ="
+  expect complaint("{start} {each("", "?", "# y", "y |", "| y", "y || z")}")
+    == "3: a wake word is empty: write one as in `wake = hey house | computer`"
+  malformed =
+    each("[hey] y", "(y | z)", "y[s]", "y)", "<b>", `{a}`, `{a = x}`, `{`, "1..3", "3..1", "1.. 3")
+  expect complaint("{start} z | {malformed}")
+    == "3: a wake word is plain words, with no brackets, range, part or blank"
+  expect complaint("{start} {each("y, z", "y;z")}")
+    == "3: a wake word can't have a comma or a semicolon inside it: put `|` between wake words"
 }
 
 const example: Str = embed "../examples/home.phrases"

@@ -27,6 +27,9 @@ pub type Problem =
   | bad_nickname
   | bad_preset
   | preset_twice(label: Text)
+  | empty_wake_word
+  | bad_wake_word
+  | comma_between_wake_words
 
 pub fn Problem.message(self) -> Text {
   match self {
@@ -57,5 +60,9 @@ pub fn Problem.message(self) -> Text {
     :bad_nickname => "a nickname is plain words, with no brackets, range, part or blank"
     :bad_preset => "a preset is written `\{BLANK = NAME}`, after the action and before any priority"
     :preset_twice(label) => "\{{label}} is preset twice in this phrase"
+    :empty_wake_word => "a wake word is empty: write one as in `wake = hey house | computer`"
+    :bad_wake_word => "a wake word is plain words, with no brackets, range, part or blank"
+    :comma_between_wake_words =>
+      "a wake word can't have a comma or a semicolon inside it: put `|` between wake words"
   }
 }

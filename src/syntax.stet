@@ -22,6 +22,7 @@ pub type Heading =
   | phrase(action: Text, presets: List<Binding>, priority: Int)
   | definition(Symbol)
   | nicknames(Binding)
+  | wake_words
 
 pub type Token = word(Word) | mark(Char) | symbol(Symbol) | range(low: RangeEnd, high: RangeEnd)
 pub data Line { number: Int, heading: Heading, tokens: List<Token> }
@@ -146,7 +147,15 @@ fn parse_tokens(text: Str) -> List<Token> {
   }
 }
 
+// Reads nothing unless `wake =` comes next, since an action may be called `wake` too.
+fn eat_wake_heading(edit input: scan.Scanner) -> Bool {
+  (before, some(_)) = input.rest.cut('=') else return false
+  unicode.equals_no_case(before.trim(), "wake") and input.eat("{before}=")
+}
+
 fn parse_heading(edit input: scan.Scanner) -> Heading {
+  if eat_wake_heading(edit input) { return :wake_words }
+
   if parse_binding(edit input) is some(binding) {
     if not input.eat_token("=") { fail Problem.missing('=') }
     return :nicknames(binding)
@@ -203,6 +212,10 @@ fn parse_line(number: Int, text: Str) -> Line {
     // Advice on how to write a range or a bracket would mislead, since a nickname can have neither.
     :nicknames(_) => parse_list(input.rest) catch problem {
       fail if problem is :comma_between_names { problem } else { Problem.bad_nickname }
+    }
+    :wake_words => parse_list(input.rest) catch problem {
+      if problem is :comma_between_names { fail Problem.comma_between_wake_words }
+      fail Problem.bad_wake_word
     }
   }
 
