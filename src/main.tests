@@ -484,14 +484,97 @@ test "a preset can't be a nickname" with scenarios {
   })
 }
 
+const wakeful: [Str] = [
+  "wake = hey house | computer",
+  `{room} = kitchen | hall`,
+  `room_on: turn on the {room} light`,
+]
+
 test "a wake line isn't counted as a phrase" with scenarios {
+  with_tool(() => {
+    expect run_on(wakeful, "check book") == printed(0, ["1 phrase, no collisions"])
+  })
+}
+
+test "a wake word is quoted with the request, and left out of the reading" with scenarios {
+  with_tool(() => {
+    expect run_on(wakeful, "match book 'Hey house,' 'turn on the hall light.'") == printed(0, [
+      `understood: "hey house turn on the hall light"`,
+      `  room_on (line 3): turn on the {room = hall} light`,
+    ])
+  })
+}
+
+test "each line of input may have a wake word, before nicknames and presets too" with scenarios {
   file = [
-    "wake = hey house | computer",
-    `{room} = kitchen | hall`,
-    `room_on: turn on the {room} light`,
+    `{room} = bedroom | living room`,
+    `{room = living room} = lounge`,
+    `{level} = 0..100`,
+    `WAKE=Hey House`,
+    `room_level: set the {room} to {level}`,
+    `room_level {room = bedroom} {level = 10}: bedtime [in the {room}]`,
+    `wake: good morning`,
+    `wake = computer | hey house # the one in the kitchen`,
+  ]
+  requests = [
+    "Computer, set the lounge to 40",
+    "set the bedroom to 5",
+    "hey house bedtime",
+    "Hey house! Good morning!",
   ]
   with_tool(() => {
-    expect run_on(file, "check book") == printed(0, ["1 phrase, no collisions"])
+    expect run_on(file, "match book", requests) == printed(0, [
+      `understood: "computer set the lounge to 40"`,
+      `  room_level (line 5): set the {room = living room (lounge)} to {level = 40}`,
+      `understood: "set the bedroom to 5"`,
+      `  room_level (line 5): set the {room = bedroom} to {level = 5}`,
+      `understood: "hey house bedtime"`,
+      `  room_level {room = bedroom} {level = 10} (line 6): bedtime`,
+      `understood: "hey house good morning"`,
+      `  wake (line 7): good morning`,
+    ])
+  })
+}
+
+test "just one whole wake word is passed over, at the start" with scenarios {
+  requests = [
+    "hey house",
+    "hey turn on the hall light",
+    "hey house computer turn on the hall light",
+    "turn on the hall light, computer",
+    "computer turn on the attic light",
+  ]
+  with_tool(() => {
+    expect run_on(wakeful, "match book", requests) == printed(3, [
+      `unknown: "hey house"`,
+      `unknown: "hey turn on the hall light"`,
+      `unknown: "hey house computer turn on the hall light"`,
+      `unknown: "turn on the hall light computer"`,
+      `unknown: "computer turn on the attic light"`,
+    ])
+  })
+}
+
+test "tied and outranked readings leave out the wake word too" with scenarios {
+  file = [
+    `wake = computer`,
+    `{room} = hall | reading`,
+    `{lamp} = reading light`,
+    `dim_room: turn the {room} light down`,
+    `dim_lamp: turn the {lamp} down`,
+    `room_on: turn on the {room} light`,
+    `lamp_on priority 1: turn on the {lamp}`,
+  ]
+  requests = ["computer turn the reading light down", "computer turn on the reading light"]
+  with_tool(() => {
+    expect run_on(file, "match book", requests) == printed(1, [
+      `ambiguous: "computer turn the reading light down"`,
+      `  dim_room (line 4): turn the {room = reading} light down`,
+      `  dim_lamp (line 5): turn the {lamp = reading light} down`,
+      `understood: "computer turn on the reading light"`,
+      `  lamp_on (line 7, priority 1): turn on the {lamp = reading light}`,
+      `  outranked: room_on (line 6): turn on the {room = reading} light`,
+    ])
   })
 }
 

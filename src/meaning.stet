@@ -9,7 +9,8 @@ pub data Reading {
   action: Text,
   presets: List<Binding>,
   priority: Int,
-  fillings: List<Filling>,
+  passed_over: Size,        // the number of words in the wake word, or 0
+  fillings: List<Filling>,  // their positions count from the first word after those
 }
 
 pub type Verdict =
@@ -22,7 +23,8 @@ pub spec fn reads(phrase: Phrase, sentence: [Word], reading: Reading) -> Bool {
     and reading.action == phrase.action
     and reading.presets == phrase.presets
     and reading.priority == phrase.priority
-    and matches(phrase.pattern, sentence, reading.fillings)
+    and phrase.wake_words.may_pass(sentence, reading.passed_over)
+    and matches(phrase.pattern, sentence[reading.passed_over..], reading.fillings)
 }
 
 pub spec fn is_reading(book: [Phrase], sentence: [Word], reading: Reading) -> Bool {
@@ -60,11 +62,13 @@ pub proof fn a_blank_has_one_whole_name(
   }
 
   claim phrase.presets.has(Binding { label, name }) or any filling in reading.fillings {
-    filling.label == label and filling.name == name and is_whole(filling, phrase.pattern, sentence)
+    filling.label == label
+      and filling.name == name
+      and is_whole(filling, phrase.pattern, sentence[reading.passed_over..])
   }
 
-  pattern.names_stay_whole(phrase.pattern, sentence, reading.fillings)
-  pattern.blanks_are_filled_once(phrase.pattern, sentence, reading.fillings)
+  pattern.names_stay_whole(phrase.pattern, sentence[reading.passed_over..], reading.fillings)
+  pattern.blanks_are_filled_once(phrase.pattern, sentence[reading.passed_over..], reading.fillings)
 }
 
 // A meaning is an action, and a name for each of some blanks. Where the names stand doesn't matter,
@@ -116,14 +120,18 @@ pub fn Reading.agrees_with(self, other: Reading) -> Bool {
 pub fn readings_of(phrase: Phrase, sentence: [Word]) -> List<Reading> {
   claim every reading: Reading { result.has(reading) == reads(phrase, sentence, reading) }
 
-  phrase.pattern.ways_to_match(sentence).map(fillings => {
-    Reading {
-      line: phrase.line,
-      action: phrase.action,
-      presets: phrase.presets,
-      priority: phrase.priority,
-      fillings,
-    }
+  // A phrase may begin as a wake word does, so the sentence is also tried with nothing passed over.
+  phrase.wake_words.ways_to_pass(sentence).flat_map(passed_over => {
+    phrase.pattern.ways_to_match(sentence[passed_over..]).map(fillings => {
+      Reading {
+        line: phrase.line,
+        action: phrase.action,
+        presets: phrase.presets,
+        priority: phrase.priority,
+        passed_over,
+        fillings,
+      }
+    })
   })
 }
 

@@ -66,6 +66,31 @@ test "presets agree in any order, and an unused one makes no difference" {
   expect outline([`a {x = 1}: {x}`, `a {x = 2}: {x}`, `a: {x}`, lists], "1") == "1 over []"
 }
 
+test "a phrase that begins with a wake word, or is one, is still recognized" {
+  lines = ["wake = computer", "sleep: computer off", "greet: computer"]
+  expect outline(lines, each("computer off", "computer computer off")) == "2 over []"
+  expect outline(lines, each("computer", "computer computer")) == "3 over []"
+  expect outline(lines, each("", "off", "computer computer computer off")) == "unknown"
+}
+
+test "only a priority settles whether a wake word is passed over" {
+  request = "computer off"
+  expect outline(["a: computer off", "b: off", "wake = computer"], request)
+    == "ambiguous [1, 2] over []"
+  expect outline(["a priority 1: computer off", "b: off", "wake = computer"], request)
+    == "1 over [2]"
+  expect outline(["a: computer off", "b priority 1: off", "wake = computer"], request)
+    == "2 over [1]"
+  expect outline(["a: [computer] off", "wake = computer"], request) == "1 over []"
+}
+
+test "a longer wake word doesn't win over a shorter one" {
+  lines = ["a: house lights", "b: lights [on]", "c: house music", "wake = hey | hey house"]
+  expect outline(lines, "hey house lights") == "ambiguous [1, 2] over []"
+  expect outline(lines, "hey house lights on") == "2 over []"
+  expect outline(lines, "hey house music") == "3 over []"
+}
+
 // Writes a meaning as the model does.
 fn spelled(reading: Reading) -> Text {
   blanks = reading.fillings.map(filling => "{filling.label}={filling.name.join(" ")}")

@@ -22,7 +22,8 @@ fn explain(sentence: [Word], reading: Reading) -> Text {
   priority = if reading.priority == 0 { "" } else { ", priority {reading.priority}" }
   used = reading.presets.filter(preset => reading.uses(preset))
   presets = used.map(preset => " \{{preset.label} = {preset.name.join(" ")}}").join("")
-  "{reading.action}{presets} (line {reading.line}{priority}): {with_blanks_marked(sentence, reading)}"
+  marked = with_blanks_marked(sentence[reading.passed_over..], reading)
+  "{reading.action}{presets} (line {reading.line}{priority}): {marked}"
 }
 
 fn answer(label: Str, request: [Word], best: [Reading], outranked: [Reading]) -> List<Text> {

@@ -12,3 +12,21 @@ pub fn WakeWords.add(edit self, take said: List<Word>) {
   @most_words = max(@most_words, said.size)
   @listed.put(said)
 }
+
+// May this many of the request's first words be passed over? They have to be one whole wake word,
+// unless there are none.
+pub spec fn WakeWords.may_pass(self, request: [Word], count: Int) -> Bool {
+  count == 0 or (0 < count <= request.size and @listed.has(request[..count]))
+}
+
+// Returns each number of words that may be passed over, the highest first.
+pub fn WakeWords.ways_to_pass(self, request: [Word]) -> List<Size> {
+  claim every count: Size { result.has(count) == @may_pass(request, count) }
+
+  var counts = List<Size>()
+  for count in reverse 0..min(@most_words, request.size) + 1 {
+    if count == 0 or @listed.has(request[..count]) { counts.push(count) }
+  }
+
+  counts
+}

@@ -147,6 +147,7 @@ proof fn an_avoided_sentence_is_settled(
           action: phrase.action,
           presets: phrase.presets,
           priority: phrase.priority,
+          passed_over: 0,
           fillings,
         })
       }
