@@ -111,7 +111,8 @@ fn compile(book: [Phrase]) -> Compiled {
     }
 
     spec before = graph
-    start = graph.add(phrase.pattern)
+    awake = graph.add(phrase.pattern)
+    start = graph.add_wake_words(phrase.wake_words, awake)
     labels.push(label_numbers(edit graph, phrase))
     starts.push(start)
     prove every index in 0..done {

@@ -67,6 +67,36 @@ test "the highest and lowest priorities work like any others" {
   expect outline(["a {lowest}", "b {highest}"]) == ["1 and 2: go, won by 2"]
 }
 
+test "phrases collide where a wake word is passed over for one, and is words of the other" {
+  wake = "wake = computer | hey house"
+  expect outline(["a: computer off", "b: off", wake]) == ["1 and 2: computer off"]
+  expect outline(["a: off", "b: hey house off", wake]) == ["1 and 2: hey house off"]
+  expect outline(["a: off", "b priority 1: computer off", wake])
+    == ["1 and 2: computer off, won by 2"]
+  expect outline(["a: computer off", "a: off", wake]).is_empty()
+  other = each("hey off", "house off", "off computer", "computer hey house off", "computer")
+  expect outline(["a: off", "b: {other}", wake]).is_empty()
+}
+
+test "phrases collide where one wake word begins another" {
+  expect outline(["a: house lights", "b: lights", "wake = hey | hey house"])
+    == ["1 and 2: hey house lights"]
+}
+
+test "a phrase collides with itself if a wake word may fill its blank" {
+  lists = "wake = computer\n\{device} = computer | lamp"
+  expect outline([`off: [{device}] off`, lists]) == ["1 and 1: computer off"]
+  expect outline([`off {device = computer}: [{device}] off`, lists]).is_empty()
+}
+
+test "a shortest sentence has a wake word only if it needs one" {
+  expect outline(["a: go", "b: go", "wake = computer"]) == ["1 and 2: go"]
+  expect outline(["a: go", "b: go", "c priority 1: go", "wake = computer"])[0]
+    == "1 and 2: go, won by 3"
+  expect outline(["a: computer go", "b: computer go", "c priority 1: go", "wake = computer"])[0]
+    == "1 and 2: computer computer go"
+}
+
 fn expect_collisions_as_in(book: model.Book) {
   var found = find(phrases.parse(book.file))
   for index, a in book.phrases {

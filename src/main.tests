@@ -578,6 +578,20 @@ test "tied and outranked readings leave out the wake word too" with scenarios {
   })
 }
 
+test "check shows a request that a wake word makes ambiguous, as match does" with scenarios {
+  file = ["wake = computer", "sleep: computer off", "all_off: off"]
+  answer = [
+    `ambiguous: "computer off"`,
+    `  sleep (line 2): computer off`,
+    `  all_off (line 3): off`,
+  ]
+  with_tool(() => {
+    expect run_on(file, "match book computer off") == printed(1, answer)
+    expect run_on(file, "check book")
+      == printed(1, answer + ["", "2 phrases, 1 collision: 1 ambiguous, 0 settled"])
+  })
+}
+
 test "a bad wake word refuses the file" with scenarios {
   with_tool(() => {
     expect run_on(["all_off: lights off", "wake = [hey] house"], "match book lights off")

@@ -1,6 +1,7 @@
 // Compiles patterns into a graph without cycles. A pattern's sentences are spelled by the paths
 // from its start to the end, which all the patterns share.
 import ./pattern { Blank, Filling, Name, Pattern, Progress, lead_in_turn, leads, matches }
+import ./wake { WakeWords }
 import ./words { Word }
 
 part proofs/paths, proofs/endings
@@ -211,6 +212,21 @@ pub fn WordGraph.add(edit self, pattern: Pattern) -> NodeId {
   start = @add_node(proof_only(:all_of(pattern)))
   @connect(pattern, start, end)
   start
+}
+
+// Returns a node that leads to a pattern's start by any one wake word, or by none.
+pub fn WordGraph.add_wake_words(edit self, wake_words: Frozen<WakeWords>, to: NodeId) -> NodeId {
+  if wake_words.listed.is_empty() { return to }
+
+  from = @add_node(proof_only(:woken(wake_words, @endings[to])))
+  @add_skip(from, to)
+  var node_after: SharedNodes = Map()
+  for said in wake_words.listed {
+    at = @connect_start_of_name(said, from, edit node_after)
+    @add_edge(at, said[said.size - 1], Edge { to })
+  }
+
+  from
 }
 
 // Adds all the nodes that skips lead to. The result is sorted, so that equal sets are equal lists.

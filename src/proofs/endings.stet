@@ -32,6 +32,7 @@ spec type Ending =
   | nothing
   | all_of(Pattern)
   | after(Pattern, earlier: Ending)  // whatever makes `earlier`, once the pattern is put in front
+  | woken(Frozen<WakeWords>, later: Ending)  // one wake word or none, and then `later`
 
 // May the sentence end in this way, from its word `at` on?
 spec fn allows(ending: Ending, sentence: [Word], at: Size) -> Bool {
@@ -42,6 +43,11 @@ spec fn allows(ending: Ending, sentence: [Word], at: Size) -> Bool {
     }
     :after(pattern, earlier) => every first: Size {
       if spans(pattern, sentence, first, at) { allows(earlier, sentence, first) }
+    }
+    :woken(wake_words, later) => allows(later, sentence, at) or any last: Size {
+      at < last <= sentence.size
+        and wake_words.listed.has(sentence[at..last])
+        and allows(later, sentence, last)
     }
   }
 }
