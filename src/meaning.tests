@@ -104,7 +104,12 @@ test "a request means what the model says" (seed: u32) {
   parsed = phrases.parse(book.file)
   var rng = random.new(seed)
   taught = book.phrases.flat_map(phrase => phrase.sayings.map(saying => saying.words))
-  for request in taught + List.filled_by(20, _ => model.random_words(edit rng, 5)) {
+  drawn = List.filled_by(20, _ => model.random_words(edit rng, 5))
+
+  // What's put in front may be a part of a wake word, or a second one.
+  prefixed =
+    List.filled_by(20, _ => model.random_words(edit rng, 2) + taught[rng.below(taught.size)])
+  for request in taught + drawn + prefixed {
     expected = book.meanings(request)
     verdict = interpret(parsed, request)
     if verdict is :understood(_, outranked) | :ambiguous(_, outranked) {

@@ -3,7 +3,8 @@
 import random { Rng }
 
 // A sentence, and what it fills each blank with, as sorted entries such as "x=a b". `marked` is
-// the sentence as it's explained, where a name is one piece, such as "{x = a b (1)}".
+// the sentence as it's explained, where a name is one piece, such as "{x = a b (1)}". It leaves out
+// a wake word, which `words` has.
 pub data Saying { words: List<Text>, blanks: List<Text>, marked: List<Text> = [] }
 
 // `presets` has entries like a saying's `blanks`, in the order written.
@@ -161,6 +162,26 @@ fn Author.echo(edit self, phrase: Taught, line: Int) -> Taught {
   }
 }
 
+// With so few words, a wake word often begins a phrase or another wake word.
+fn Author.give_wake_words(edit self) -> List<List<Text>> {
+  var all = List<List<Text>>()
+  for _ in 0..[0, 0, 1, 2][@rng.below(4)] {
+    listed = List.filled_by(@rng.between(1, 2), _ => random_words(edit @rng, 2))
+    @definitions.push("wake = {listed.map(said => said.join(" ")).join(" | ")}")
+    all += listed
+  }
+
+  Set.of(all).keys()
+}
+
+// Each sentence of a phrase may also be said after one wake word.
+fn after_wake_words(sayings: [Saying], wake_words: [List<Text>]) -> List<Saying> {
+  wake_words.flat_map(said => sayings.map(saying => Saying {
+    ..saying,
+    words: said + saying.words,
+  }))
+}
+
 fn in_braces(presets: [Text]) -> Text {
   presets.map(preset => " \{{preset.replace("=", " = ")}}").join("")
 }
@@ -186,6 +207,11 @@ pub fn random_book(seed: Int) -> Book {
   said = echo.sayings[0].words.join(" ")
   lines.push("{echo.action}{in_braces(echo.presets)} priority {echo.priority}: {said}")
   phrases.push(echo)
+
+  wake_words = author.give_wake_words()
+  for edit phrase in phrases {
+    phrase.sayings += after_wake_words(phrase.sayings, wake_words)
+  }
 
   author.rng.shuffle(edit author.definitions)
   Book { file: (lines + author.definitions).join("\n"), phrases }

@@ -29,7 +29,11 @@ test "a phrase's paths say just what the model's phrase does" (seed: u32) {
   for offset in 0..10 {
     book = model.random_book(Int(seed) * 10 + offset)
     var graph = WordGraph()
-    starts = phrases.parse(book.file).map(phrase => graph.add(phrase.pattern))
+    starts = phrases.parse(book.file).map(phrase => {
+      awake = graph.add(phrase.pattern)
+      graph.add_wake_words(phrase.wake_words, awake)
+    })
+
     for index, taught in book.phrases {
       unmarked = taught.sayings.map(saying => Saying { ..saying, marked: [] })
       expect Set.of(graph.sayings(starts[index])) == Set.of(unmarked)
