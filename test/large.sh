@@ -51,3 +51,20 @@ test "$code" = 1
 grep -qxF '  dim (line 2): dim to {level = 9999 (step 49999)}' out
 grep -qxF '303 phrases, 1 collision: 1 ambiguous, 0 settled' out
 "$PROGRAM" match nicknames dim to step 49998 > out
+
+# There are 10,000 wake words that begin alike, and just one of them makes two phrases collide.
+awk 'BEGIN {
+  for (i = 0; i < 10000; i++) print "wake = hey speaker" i
+  for (i = 0; i < 30; i++) print "scene" i ": play scene " i
+  print "odd_one: hey speaker9999 play scene 29"
+}' > wake
+
+code=0
+"$PROGRAM" check wake > out || code=$?
+test "$code" = 1
+grep -qxF 'ambiguous: "hey speaker9999 play scene 29"' out
+grep -qxF '31 phrases, 1 collision: 1 ambiguous, 0 settled' out
+
+awk 'BEGIN { for (i = 0; i < 10000; i++) print "hey speaker" i " play scene 7" }' \
+  | "$PROGRAM" match wake > out
+test "$(grep -cxF '  scene7 (line 10008): play scene 7' out)" = 10000
