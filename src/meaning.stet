@@ -117,22 +117,33 @@ pub fn Reading.agrees_with(self, other: Reading) -> Bool {
   @action == other.action and @is_within(other) and other.is_within(self)
 }
 
-pub fn readings_of(phrase: Phrase, sentence: [Word]) -> List<Reading> {
-  claim every reading: Reading { result.has(reading) == reads(phrase, sentence, reading) }
+fn add_readings(edit readings: List<Reading>, phrase: Phrase, sentence: [Word]) {
+  claim every reading: Reading {
+    readings.has(reading) == ((old readings).has(reading) or reads(phrase, sentence, reading))
+  }
 
   // A phrase may begin as a wake word does, so the sentence is also tried with nothing passed over.
-  phrase.wake_words.ways_to_pass(sentence).flat_map(passed_over => {
-    phrase.pattern.ways_to_match(sentence[passed_over..]).map(fillings => {
-      Reading {
+  for passed_over in reverse 0..min(phrase.wake_words.most_words, sentence.size) + 1 {
+    if not phrase.wake_words.can_pass(sentence, passed_over) { continue }
+    for fillings in take phrase.pattern.ways_to_match(sentence[passed_over..]) {
+      readings.push(Reading {
         line: phrase.line,
         action: phrase.action,
         presets: phrase.presets,
         priority: phrase.priority,
         passed_over,
         fillings,
-      }
-    })
-  })
+      })
+    }
+  }
+}
+
+pub fn readings_of(phrase: Phrase, sentence: [Word]) -> List<Reading> {
+  claim every reading: Reading { result.has(reading) == reads(phrase, sentence, reading) }
+
+  var readings = List<Reading>()
+  add_readings(edit readings, phrase, sentence)
+  readings
 }
 
 // Returns the readings whose priority is at least `lowest`.
@@ -143,7 +154,7 @@ fn readings_from(book: [Phrase], sentence: [Word], lowest: i128) -> List<Reading
 
   var readings = List<Reading>()
   for phrase in book {
-    if phrase.priority >= lowest { readings += readings_of(phrase, sentence) }
+    if phrase.priority >= lowest { add_readings(edit readings, phrase, sentence) }
   }
 
   readings

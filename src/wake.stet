@@ -1,7 +1,10 @@
 // The wake words with which a request may begin.
 import ./words { Word }
 
-pub type WakeWords { pub readonly listed: Set<List<Word>> = Set(), most_words: Size = 0 }
+pub type WakeWords {
+  pub readonly listed: Set<List<Word>> = Set(),
+  pub readonly most_words: Size = 0,
+}
   claim every said in @listed { 0 < said.size <= @most_words }
 
 pub fn WakeWords.new() -> WakeWords { WakeWords {} }
@@ -19,14 +22,8 @@ pub spec fn WakeWords.may_pass(self, request: [Word], count: Int) -> Bool {
   count == 0 or (0 < count <= request.size and @listed.has(request[..count]))
 }
 
-// Returns each number of words that may be passed over, the highest first.
-pub fn WakeWords.ways_to_pass(self, request: [Word]) -> List<Size> {
-  claim every count: Size { result.has(count) == @may_pass(request, count) }
+pub fn WakeWords.can_pass(self, request: [Word], count: Size) -> Bool {
+  claim result == @may_pass(request, count)
 
-  var counts = List<Size>()
-  for count in reverse 0..min(@most_words, request.size) + 1 {
-    if count == 0 or @listed.has(request[..count]) { counts.push(count) }
-  }
-
-  counts
+  count == 0 or (count <= request.size and @listed.has(request[..count]))
 }
