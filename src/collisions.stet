@@ -112,13 +112,23 @@ fn compile(book: [Phrase]) -> Compiled {
 
     spec before = graph
     awake = graph.add(phrase.pattern)
+    spec added = graph
     start = graph.add_wake_words(phrase.wake_words, awake)
+    proof word_graph.stays_spelled(added, graph, phrase.pattern, awake, word_graph.end)
+    spec woken = graph
     labels.push(label_numbers(edit graph, phrase))
+    proof word_graph.requests_stay_compiled(woken, graph, phrase.wake_words, phrase.pattern, start)
     starts.push(start)
     prove every index in 0..done {
       has_phrase(graph, book[index], starts[index], labels[index])
     } by {
-      word_graph.stays_spelled(before, graph, book[index].pattern, starts[index], word_graph.end)
+      word_graph.requests_stay_compiled(
+        before,
+        graph,
+        book[index].wake_words,
+        book[index].pattern,
+        starts[index],
+      )
     }
   }
 

@@ -71,6 +71,37 @@ pub proof fn a_blank_has_one_whole_name(
   pattern.blanks_are_filled_once(phrase.pattern, sentence[reading.passed_over..], reading.fillings)
 }
 
+// Nothing is passed over but one whole wake word, at the start, and that's never the whole request.
+// `phrases.parse` claims that a phrase's wake words are the file's.
+pub proof fn only_a_wake_word_is_passed_over(phrase: Phrase, request: [Word], reading: Reading) {
+  require reads(phrase, request, reading)
+  claim reading.passed_over < request.size
+  claim reading.passed_over == 0 or any said in phrase.wake_words.listed {
+    said.size == reading.passed_over and said.is_prefix_of(request)
+  }
+
+  claim matches(phrase.pattern, request[reading.passed_over..], reading.fillings)
+}
+
+// A wake word is never needed and always allowed, whatever words the phrase itself begins with.
+pub proof fn a_wake_word_is_optional(phrase: Phrase, sentence: [Word], fillings: List<Filling>) {
+  require matches(phrase.pattern, sentence, fillings)
+
+  spec plain = Reading {
+    line: phrase.line,
+    action: phrase.action,
+    presets: phrase.presets,
+    priority: phrase.priority,
+    passed_over: 0,
+    fillings,
+  }
+
+  claim reads(phrase, sentence, plain)
+  claim every said in phrase.wake_words.listed {
+    reads(phrase, said + sentence, Reading { ..plain, passed_over: said.size })
+  }
+}
+
 // A meaning is an action, and a name for each of some blanks. Where the names stand doesn't matter,
 // and nor does whether they were said, nicknamed or preset.
 pub spec fn mean_the_same(a: Reading, b: Reading) -> Bool {
@@ -124,8 +155,25 @@ fn add_readings(edit readings: List<Reading>, phrase: Phrase, sentence: [Word]) 
 
   // A phrase may begin as a wake word does, so the sentence is also tried with nothing passed over.
   for passed_over in reverse 0..min(phrase.wake_words.most_words, sentence.size) + 1 {
+    invariant every reading: Reading {
+      readings.has(reading)
+        == ((old readings).has(reading)
+          or (reading.passed_over >= passed_over and reads(phrase, sentence, reading)))
+    }
+
     if not phrase.wake_words.can_pass(sentence, passed_over) { continue }
-    for fillings in take phrase.pattern.ways_to_match(sentence[passed_over..]) {
+    ways = phrase.pattern.ways_to_match(sentence[passed_over..])
+    spec before = readings
+    spec all_ways = ways
+    for done, fillings in take ways {
+      invariant every reading: Reading {
+        readings.has(reading)
+          == (before.has(reading)
+            or (reading.passed_over == passed_over
+              and reads(phrase, sentence, reading)
+              and all_ways[..done].has(reading.fillings)))
+      }
+
       readings.push(Reading {
         line: phrase.line,
         action: phrase.action,

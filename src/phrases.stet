@@ -6,6 +6,7 @@ import ./pattern {
 import ./problem { BadLine, Problem }
 import ./syntax { Line, Symbol, Token }
 import ./wake { WakeWords }
+import ./words { Word }
 
 part proofs/phrases
 
@@ -139,6 +140,8 @@ fn blank_labels(whole: Pattern) -> Set<Text> {
 
 // Returns none if there's anything but words.
 fn plain_words(entry: [Token]) -> Name? {
+  claim if result is some(said) { is_written_as(said, entry) }
+
   found = entry.filter_map(token => if token is :word(word) { copy word } else { none })
   if found.size == entry.size { found } else { none }
 }
@@ -183,7 +186,30 @@ fn add_nicknames(edit blank: Blank, line: Line) {
   }
 }
 
+spec fn is_written_as(said: [Word], entry: [Token]) -> Bool {
+  entry.size == said.size and every i, token in entry { token is :word(word) and word == said[i] }
+}
+
+// Are these words all that stands between two bars, or at one end of the list?
+spec fn is_entry(said: [Word], tokens: [Token]) -> Bool {
+  any entry in tokens.split_where(token => token == :mark('|')) { is_written_as(said, entry) }
+}
+
+// Are these just the wake words that the lines list?
+pub spec fn are_wake_words_of(lines: [Line], wake_words: WakeWords) -> Bool {
+  every said: List<Word> {
+    wake_words.listed.has(said)
+      == any line in lines { line.heading is :wake_words and is_entry(said, line.tokens) }
+  }
+}
+
 fn add_wake_words(edit wake_words: WakeWords, tokens: [Token]) {
+  claim if succeeds {
+    every said: List<Word> {
+      wake_words.listed.has(said) == ((old wake_words).listed.has(said) or is_entry(said, tokens))
+    }
+  }
+
   for entry in tokens.split_where(token => token == :mark('|')) {
     said = plain_words(entry) else fail Problem.bad_wake_word
     if said.is_empty() { fail Problem.empty_wake_word }
@@ -192,6 +218,8 @@ fn add_wake_words(edit wake_words: WakeWords, tokens: [Token]) {
 }
 
 fn parse_wake_words(lines: [Line]) -> WakeWords {
+  claim if succeeds { are_wake_words_of(lines, result) }
+
   var wake_words = WakeWords()
   for line in lines {
     if line.heading is not :wake_words { continue }
@@ -406,6 +434,11 @@ pub fn parse(file: Str) -> List<Phrase> {
     any parse_definitions(_) returned definitions {
       every phrase in result { has_listed_presets(phrase, definitions) }
     }
+  }
+
+  // Each phrase may follow any wake word in the file, and no other words.
+  claim if succeeds and syntax.parse_lines(file) returns parsed {
+    every phrase in result { are_wake_words_of(parsed, phrase.wake_words) }
   }
 
   claim if succeeds { are_in_order(result) }

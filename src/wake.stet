@@ -11,6 +11,9 @@ pub fn WakeWords.new() -> WakeWords { WakeWords {} }
 
 pub fn WakeWords.add(edit self, take said: List<Word>) {
   proved require not said.is_empty()
+  claim every other: List<Word> {
+    @listed.has(other) == ((old @listed).has(other) or other == old said)
+  }
 
   @most_words = max(@most_words, said.size)
   @listed.put(said)

@@ -4,7 +4,7 @@ import ./pattern { Blank, Filling, Name, Pattern, Progress, lead_in_turn, leads,
 import ./wake { WakeWords }
 import ./words { Word }
 
-part proofs/paths, proofs/endings
+part proofs/paths, proofs/endings, proofs/wake_words
 
 pub type NodeId = Size
 pub const end: NodeId = 0
@@ -214,16 +214,50 @@ pub fn WordGraph.add(edit self, pattern: Pattern) -> NodeId {
   start
 }
 
+// Do the paths between these nodes say each wake word, and silence, and nothing else?
+pub spec fn WordGraph.wakes(self, wake_words: Frozen<WakeWords>, from: NodeId, to: NodeId) -> Bool {
+  if wake_words.listed.is_empty() { return from == to }
+  @has_skip(from, to)
+    and @is_woken(wake_words, from, to)
+    and every said in wake_words.listed { @spells_words(said, said.size, from, to) }
+}
+
+// Do the paths from this node say just the pattern's sentences, each after one wake word or none?
+pub spec fn WordGraph.compiles_requests(
+  self,
+  wake_words: Frozen<WakeWords>,
+  pattern: Pattern,
+  start: NodeId,
+) -> Bool {
+  any awake: NodeId {
+    @wakes(wake_words, start, awake) and @compiles(pattern, awake)
+  }
+}
+
 // Returns a node that leads to a pattern's start by any one wake word, or by none.
 pub fn WordGraph.add_wake_words(edit self, wake_words: Frozen<WakeWords>, to: NodeId) -> NodeId {
+  proved require to < @nodes.size
+  claim @includes(old self) and @wakes(wake_words, result, to)
+
   if wake_words.listed.is_empty() { return to }
 
   from = @add_node(proof_only(:woken(wake_words, @endings[to])))
   @add_skip(from, to)
   var node_after: SharedNodes = Map()
+  spec begun = self
   for said in wake_words.listed {
+    invariant @includes(begun) and @has_edges_of(node_after)
+    invariant every other in wake_words.listed {
+      _rest.has(other) or @spells_words(other, other.size, from, to)
+    }
+
+    spec before = self
     at = @connect_start_of_name(said, from, edit node_after)
+    spec started = self
+    proof last_wake_word_may_join(self, wake_words, said, from, at, to)
     @add_edge(at, said[said.size - 1], Edge { to })
+    proof words_stay_spelled(started, self, said, said.size - 1, from, at)
+    proof whole_words_stay_spelled(before, self, from, to)
   }
 
   from

@@ -2,9 +2,10 @@
 part of collisions
 
 spec fn has_phrase(graph: WordGraph, phrase: Phrase, start: NodeId, labels: [Int]) -> Bool {
-  graph.compiles(phrase.pattern, start) and every label in phrase.blank_labels {
-    graph.labels.get(label) is some(number) and labels.has(number)
-  }
+  graph.compiles_requests(phrase.wake_words, phrase.pattern, start)
+    and every label in phrase.blank_labels {
+      graph.labels.get(label) is some(number) and labels.has(number)
+    }
 }
 
 spec fn is_compiled(book: [Phrase], compiled: Compiled) -> Bool {
@@ -70,7 +71,7 @@ proof fn next_binding_is_what_is_given(
     phrase.blank_labels.has(label)
   }
 
-  pattern.blanks_are_filled_once(phrase.pattern, sentence, reading.fillings)
+  pattern.blanks_are_filled_once(phrase.pattern, sentence[reading.passed_over..], reading.fillings)
   next_filling_is_the_only_one(reading.fillings, 0, label)
 }
 
@@ -97,8 +98,12 @@ proof fn two_meanings_are_an_answer(
 
   graph = compiled.graph
   (a, b) = (book[pair.first], book[pair.second])
-  word_graph.each_match_has_a_path(graph, a.pattern, question.left, sentence, first.fillings)
-  word_graph.each_match_has_a_path(graph, b.pattern, question.right, sentence, second.fillings)
+  word_graph.each_request_has_a_path(
+    graph, a.wake_words, a.pattern, question.left, sentence, first.passed_over, first.fillings,
+  )
+  word_graph.each_request_has_a_path(
+    graph, b.wake_words, b.pattern, question.right, sentence, second.passed_over, second.fillings,
+  )
   example = Example { sentence, left: first.fillings, right: second.fillings, label: "" }
   if a.action != b.action { return }
 
@@ -134,22 +139,26 @@ proof fn an_avoided_sentence_is_settled(
       any reading: Reading { reads(phrase, sentence, reading) }
     }
   } by {
-    word_graph.each_ending_is_a_match(
+    word_graph.each_ending_is_a_request(
       compiled.graph,
+      phrase.wake_words,
       phrase.pattern,
       compiled.starts[index],
       sentence,
     )
-    prove every fillings: List<Filling> {
-      if pattern.matches(phrase.pattern, sentence, fillings) {
-        reads(phrase, sentence, Reading {
-          line: phrase.line,
-          action: phrase.action,
-          presets: phrase.presets,
-          priority: phrase.priority,
-          passed_over: 0,
-          fillings,
-        })
+    prove every passed_over: Size {
+      every fillings: List<Filling> {
+        if phrase.wake_words.may_pass(sentence, passed_over)
+            and pattern.matches(phrase.pattern, sentence[passed_over..], fillings) {
+          reads(phrase, sentence, Reading {
+            line: phrase.line,
+            action: phrase.action,
+            presets: phrase.presets,
+            priority: phrase.priority,
+            passed_over,
+            fillings,
+          })
+        }
       }
     }
   }
