@@ -256,6 +256,7 @@ pub fn find(book: [Phrase]) -> List<Collision> {
     }
   }
 
+  // An ambiguous request is an unsettled collision of some pair, and each pair has been reported.
   proof ambiguities_are_reported(book, collisions)
   collisions
 }

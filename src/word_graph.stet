@@ -247,6 +247,8 @@ pub fn WordGraph.add_wake_words(edit self, wake_words: Frozen<WakeWords>, to: No
   spec begun = self
   for said in wake_words.listed {
     invariant @includes(begun) and @has_edges_of(node_after)
+
+    // Each wake word so far still has its path, though later ones share its nodes.
     invariant every other in wake_words.listed {
       _rest.has(other) or @spells_words(other, other.size, from, to)
     }
