@@ -22,6 +22,8 @@ This is from [examples/home.phrases](examples/home.phrases):
     {room = living room} = lounge | front room
     {level = 50} = half
 
+    wake = hey house | computer
+
 | Write | For |
 |-|-|
 | `action: …` | a phrase. An action may have several |
@@ -32,6 +34,7 @@ This is from [examples/home.phrases](examples/home.phrases):
 | `{room = living room} = …` | nicknames, which are other ways to say that name |
 | `action {room = hall}: …` | a preset, which fills the blank if the sentence doesn't |
 | `<turn>` | a part that's shared. `<turn> = …` gives it any pattern |
+| `wake = hey house \| computer` | wake words, with which a request may begin |
 | `# …` | a comment |
 
 Definitions may come in any order, but none may refer to itself. A sentence fills each blank at most
@@ -72,6 +75,22 @@ A reading shows the presets that it used after its action, and a nickname after 
 Whether a name was said, nicknamed or preset makes no difference to the meaning. Readings with the same
 action and names agree, and aren't a collision.
 
+## Wake words
+A request may begin with one wake word, said whole, and never has to. It's passed over, and the words
+after it are matched. A second one, or one further on, is ordinary words. A wake word has no action of
+its own, so alone it's unknown, unless it's also one of your phrases.
+
+    $ tmp/phrases match examples/home.phrases "Hey house, turn on the hall light"
+    understood: "hey house turn on the hall light"
+      room_on (line 9): turn on the {room = hall} light
+
+A wake word is plain words, like a nickname. Its line may be anywhere in the file, and several lines add
+up. `wake` ignores case, and an action may still be called `wake`.
+
+A phrase that begins with a wake word still works, so a request can sometimes be read in two ways. With
+`sleep: computer off` and `all_off: off`, "computer off" is ambiguous until a priority settles it, and
+`check` reports it. The same can happen if one wake word begins another, as in `hey | hey house`.
+
 ## Finding collisions
 `check` prints a shortest sentence for each pair of phrases that collide. They collide if a sentence
 gives two different actions, or one action with its blanks filled in two ways.
@@ -105,11 +124,14 @@ line, and 3 for an unknown request.
 ## What's proved, and what's tested
 The proofs are about runs that finish. They don't rule out a crash, or running out of time or memory.
 
-**Proved,** from the patterns, nicknames and presets as they were read, and the request's words:
+**Proved,** from the patterns, nicknames, presets and wake words as they were read, and the request's
+words:
 - `check` finds every pair of phrases that collide, once and in the file's order. It gives a shortest
   sentence on which neither phrase is outranked, or if there's none, a shortest of all.
 - `check` exits with 0 just when no request at all would be ambiguous, and otherwise with 1.
-- A request is recognized just when a phrase matches it.
+- A request is recognized just when a phrase matches all of it, or all that follows one wake word.
+- A reading passes over nothing but one whole wake word at the request's start, and never the whole
+  request.
 - A request is understood only if each of its other meanings has a lower priority. It's called
   ambiguous just when two different meanings share the top priority.
 - An answer has a line for every outranked reading, and an ambiguous one for every tied reading too.
@@ -126,6 +148,7 @@ The proofs are about runs that finish. They don't rule out a crash, or running o
 - If a file is accepted, none of its phrases is dropped, or given another action, priority or presets.
   None matches silence or presets a blank twice, and no sentence fills one of its blanks twice.
 - Each preset's name is on its blank's list, as that was read.
+- Each phrase may follow any wake word that the file's wake lines list, and no other.
 
 **Checked on every run,** by the proved matcher: each reported collision matches both of its phrases,
 with different meanings, and is called settled just when a priority outranks one of them. If the
@@ -135,10 +158,12 @@ is only tested.
 **Only tested:**
 - Splitting text into words and lines, and turning brackets, parts, ranges and lists into patterns.
 - That each nickname in the file reaches its blank, and the blanks that list that one, and no others.
+- Telling a wake line from other lines.
 - Finding comments, and refusing any other `#` that has no digit after it.
 - That the invisible characters listed above change nothing, in a file or a request.
 - That a good file is accepted, and what's said of a bad one, including which loop is shown.
-- An answer's first line, the text that explains a reading, and the summary's counts.
+- An answer's first line, the text that explains a reading, including that it leaves out the wake word,
+  and the summary's counts.
 - That each line of input is answered, and that the answers and the exit code reach the terminal.
 
 Besides examples, the tests compare the word graphs, the answers and the printed text with a model
@@ -153,6 +178,10 @@ range of 4,500 numbers take about 20 seconds, and two phrases of one action that
 10,000 numbers take about 7. A nickname costs as much as another name, and a preset about as much as
 another blank. One nickname that's given to 10,000 names takes about 2 seconds for two phrases, and so
 do two phrases with 10,000 presets each.
+
+Wake words cost `check` about as much as a blank of those names at the start of every phrase. With 300
+short phrases, 1,000 wake words take 2 to 9 seconds, and 10,000 that begin alike take about 30 seconds
+and 600 MB. `match` reads a million of them in about a second.
 
 Parts are written out wherever they're used, so 22 parts that each double the next take over 1 GB.
 Brackets that are nested 100,000 deep can use up the stack, which stops the program with code 101.

@@ -20,3 +20,6 @@ room_level {room = bedroom} {level = 10}: bedtime [in the {room}]
 {room = living room} = lounge | front room
 {level = 50} = half
 {level = 100} = full
+
+# A request may begin with one wake word.
+wake = hey house | computer

@@ -37,6 +37,16 @@ test "the example file has nicknames and a preset" with scenarios {
   })
 }
 
+test "the example file has wake words" with scenarios {
+  said = each("hey house", "computer")
+  with_tool(() => {
+    expect run_command("match home '{said}, turn on the hall light'") == printed(0, [
+      "understood: \"{said} turn on the hall light\"",
+      `  room_on (line 9): turn on the {room = hall} light`,
+    ])
+  })
+}
+
 test "a request with two meanings is ambiguous, unless a priority settles it" with scenarios {
   with_tool(() => {
     expect run_command("match home turn the reading light down") == printed(1, [
