@@ -249,7 +249,7 @@ proof fn spans_lead_in_turn(
   }
 }
 
-proof fn each_ending_is_a_match(
+pub proof fn each_ending_is_a_match(
   graph: WordGraph,
   pattern: Pattern,
   start: NodeId,

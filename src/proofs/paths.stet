@@ -502,7 +502,7 @@ proof fn parts_have_a_path(
   }
 }
 
-proof fn each_match_has_a_path(
+pub proof fn each_match_has_a_path(
   graph: WordGraph,
   pattern: Pattern,
   start: NodeId,
