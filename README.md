@@ -134,19 +134,23 @@ words:
   request.
 - A request is understood only if each of its other meanings has a lower priority. It's called
   ambiguous just when two different meanings share the top priority.
-- An answer has a line for every outranked reading, and an ambiguous one for every tied reading too.
-  A collision has a line for both of its readings, and if it's settled, its last line names a phrase
-  with the top priority for that sentence.
-- A reading gives a blank at most one name. If that comes from the sentence, it's a whole name from
-  the blank's list, and its words or a nickname's were said together. Otherwise it's the phrase's preset.
+- An answer lists every outranked reading. If the request is ambiguous, it lists every tied one too.
+- A collision lists both of its readings. If it's settled, its last line names a phrase with the top
+  priority for that sentence.
+- A reading gives a blank at most one name. That's either a name from the blank's list, said whole as
+  itself or by a nickname, or else the phrase's preset.
 - A request's exit code is 0 just when it's understood, 1 when it's ambiguous and 3 when it's unknown.
-  After several requests, the exit code is the highest of theirs.
+  After several requests, the exit code is the highest of theirs, unless the input couldn't be read.
 
-**Proved of reading a file,** from its lines as they were split into words, brackets and symbols:
+Reading the command line isn't proved. There, `-h` or `--help` among a request's words prints the usage
+and exits with 0, so a script should put `--` before the request, or use standard input.
+
+**Proved of reading a file,** once each line's text has been read, which is only tested:
 - A file is rejected if a part or a blank refers to itself, directly or through others. This relies
   on the claims of Stet's graph library.
-- If a file is accepted, none of its phrases is dropped, or given another action, priority or presets.
-  None matches silence or presets a blank twice, and no sentence fills one of its blanks twice.
+- If a file is accepted, each phrase that was read is kept, with the action, priority and presets that
+  were read for it.
+- No phrase matches silence or presets a blank twice, and no sentence fills one of its blanks twice.
 - Each preset's name is on its blank's list, as that was read.
 - Each phrase may follow any wake word that the file's wake lines list, and no other.
 
@@ -158,13 +162,16 @@ is only tested.
 **Only tested:**
 - Splitting text into words and lines, and turning brackets, parts, ranges and lists into patterns.
 - That each nickname in the file reaches its blank, and the blanks that list that one, and no others.
-- Telling a wake line from other lines.
+- Telling whether a line is a phrase, a definition, nicknames or wake words, and reading a phrase's
+  action, priority and presets from its text.
 - Finding comments, and refusing any other `#` that has no digit after it.
 - That the invisible characters listed above change nothing, in a file or a request.
-- That a good file is accepted, and what's said of a bad one, including which loop is shown.
+- That a good file is accepted, that the other mistakes are refused, and what's said of a bad file,
+  including which loop is shown.
 - An answer's first line, the text that explains a reading, including that it leaves out the wake word,
   and the summary's counts.
-- That each line of input is answered, and that the answers and the exit code reach the terminal.
+- That each line of input is answered, and that every answer, every collision and the exit code reach
+  the terminal.
 
 Besides examples, the tests compare the word graphs, the answers and the printed text with a model
 that lists every sentence of small random files.
