@@ -52,3 +52,51 @@ I saw each of these. None is counted as a bug, and most are named in README.md o
   and the program piped into itself.
 - Large files: 30,000 names, 1,000 phrases that outrank one pair, and 12 optional blanks. On four runs
   with no wake line, the program was about as fast as before wake words.
+
+## 2027-01-09, a second look (ad5954b)
+I found no new bug.
+
+### More on the slow case above, which is still open
+It costs memory too, and two phrases are enough. With `<song> = the song0 | the song1 | …`,
+`play: play <song>` and `loud: play <song> loudly`, `check` takes 500 MB for 2,000 songs, and 2 GB and
+5 s for 4,000. As a blank, `{song}`, the 4,000 take 19 MB and under 0.1 s.
+
+### For the owner to decide
+I saw each of these, and none is in the list above. None breaks a rule in README.md or NOTES.md.
+- **Some slips in a range are read as words.** With `<level> = 0…100`, `dim: dim to <level>` and
+  `half: dim to 50`, `check` passes and "dim to 40" is unknown. The same goes for `0.. 100` in a part,
+  though `0..100` there is refused. In a blank's list, `0-100`, `0% ... 100%` and `1 | 2 | ... 100` are
+  accepted as plain names.
+- **A heading after the colon is read as words.** With `a: priority 2: lights on` and `b: lights on`,
+  `check` passes and "lights on" triggers `b`. So it does with `a: lights on priority 2`. Two phrases on
+  one line, `on: lights on; off: lights off`, are one phrase.
+- **A full-width comma or bar doesn't set names apart, and isn't refused.** `{room} = hall，kitchen` and
+  `hall ｜ kitchen` are each one name, so `on: light {room}` doesn't collide with `b: light hall`.
+- **An empty request can exit with 0.** README.md advises scripts to use `--` or standard input. But a
+  blank line there prints nothing and exits with 0, and so does `match FILE -- $heard` if `$heard` is
+  empty, unquoted, and there's no input. `match FILE ""` is unknown, with 3.
+- **One line that isn't UTF-8 ends `match`,** with 2, and the good requests after it get no answer. That
+  would stop a speaker that's piped into it. The message doesn't say which line it was.
+- **A running `match` doesn't see an edit to its file.** It keeps the old phrases until it's restarted,
+  so a request that has become ambiguous is still understood.
+- **Long lists and many priorities can cost over a minute, or a gigabyte.** Two phrases of one action that
+  swap two blanks of 30,000 names take 78 s. One such blank in 100 phrases takes 1.1 GB. This contrived
+  file of 34 lines takes 80 s:
+
+      awk 'BEGIN {
+        printf "<w> = w0"; for (i = 1; i < 30; i++) printf " | w" i
+        print "\n<few> = [<w>] [<w>] [<w>] [<w>]\na: <w> <w> <w> <w> <w>\nb: <w> <w> <w> <w> <w>"
+        for (i = 0; i < 30; i++) print "k" i " priority " i + 1 ": <few> w" i " <few>"
+      }'
+
+### What I tried
+- 19,000 damaged copies of the example file, with stray marks, cuts and repeated lines, and 1,000 random
+  files of 15 to 45 overlapping phrases with many priorities. None crashed, and invisible characters
+  changed no output. For the 6,000 that were accepted, `match` agreed with `check` on the sentences
+  that it printed, and shuffling the lines changed no count, verdict or sentence's length.
+- About 70 files by hand: ways to type a priority, a range or a separator, names with `=`, `%` or dots,
+  misplaced presets, and odd line ends.
+- The file as a link, a loop of links, a pipe, a folder and standard input, and under a name that has a
+  dash, an invisible character or bad UTF-8. Requests with `--` and negative numbers.
+- About 40 large files: music libraries, shopping lists, timers, filler words, a fallback, and layers of
+  priorities. Two million requests on standard input took 7 s, and memory stayed at 13 MB.
