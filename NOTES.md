@@ -1,10 +1,7 @@
 # Notes
 
 ## Open questions about the spec
-- What if a phrase begins with a wake word, or one wake word begins another? The ticket says that a
-  wake word is passed over, but always doing so would break rule 4, and preferring one way to read the
-  request would break rule 3. So for now each way counts. With `wake = computer`, `pc_off: computer off`
-  and `all_off: off`, "computer off" is ambiguous until a priority settles it, and `check` says so.
+None.
 
 ## Rules that must always hold
 1. Every collision that I'm shown really matches both of its phrases.
@@ -21,7 +18,10 @@
    own list.
 10. `check` fails just when some request would be ambiguous, with nicknames, presets and wake words too.
 11. Nothing is passed over but one whole wake word from my file, at the start of a request.
-12. A file with no wake line keeps its answers and its speed.
+12. No accepted file has one of the slips that README.md lists: a misplaced priority or colon, a
+    mistyped range, or a comma that joins alternatives.
+13. Every other file keeps its collisions, its meanings and its speed.
+14. Every request on standard input is answered, whatever bytes came before it.
 
 ## Other rules
 The owner has decided these:
@@ -32,6 +32,8 @@ The owner has decided these:
 - Whether a name was said, nicknamed or preset makes no difference to a meaning, and settles nothing.
 - "Settled" is about one pair. A tie above that pair is reported as a pair of its own.
 - `{hour}:{minute}` and `00..59` are refused, so a time such as "7:30" has to be listed as a name.
+- Where a wake word begins a phrase, a name or another wake word, each reading counts. A wake word
+  that a phrase also matches is understood alone.
 - A file's size has no limit. README.md says what large files cost.
 
 The rest are as built:

@@ -78,7 +78,7 @@ action and names agree, and aren't a collision.
 ## Wake words
 A request may begin with one wake word, said whole, and never has to. It's passed over, and the words
 after it are matched. A second one, or one further on, is ordinary words. A wake word has no action of
-its own, so alone it's unknown, unless it's also one of your phrases.
+its own, so alone it's unknown, unless one of your phrases also matches it.
 
     $ tmp/phrases match examples/home.phrases "Hey house, turn on the hall light"
     understood: "hey house turn on the hall light"

@@ -91,6 +91,10 @@ test "a longer wake word doesn't win over a shorter one" {
   expect outline(lines, "hey house music") == "3 over []"
 }
 
+test "a wake word alone is understood if a phrase matches it after a shorter one" {
+  expect outline(["status: house", "wake = hey | hey house"], "hey house") == "1 over []"
+}
+
 // Writes a meaning as the model does.
 fn spelled(reading: Reading) -> Text {
   blanks = reading.fillings.map(filling => "{filling.label}={filling.name.join(" ")}")
