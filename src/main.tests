@@ -611,6 +611,64 @@ test "a bad wake word refuses the file" with scenarios {
   })
 }
 
+const priority_advice =
+  "a priority goes before the colon, as in `on priority 2:`: for those words, write `priority (2)`"
+
+const colon_advice =
+  "a pattern's `:` needs a digit on each side, as in `7:30`: drop it, or give each phrase a line"
+
+test "a misplaced priority, or a second phrase on a line, is refused" with scenarios {
+  misplaced = each("a: lights on Priority 2", "a: priority 2: lights on")
+  with_tool(() => {
+    expect run_on(["b: lights on", misplaced], "check book") == refused("book:2: {priority_advice}")
+    two_in_one = ["sleep: lights off", "", "on: lights on; off: lights off"]
+    expect run_on(two_in_one, "match book lights off") == refused("book:3: {colon_advice}")
+  })
+}
+
+test "what only looks like a slip is accepted, and a request may hold anything" with scenarios {
+  file = [
+    `{shop} = bakery | corner shop # and so on..., see: priority 2`,
+    `{shop = corner shop} = 7-11`,
+    `{level} = -5 | 0..100`,
+    `<warmth> = 2,700 | 4,000`,
+    `night: good night, house`,
+    `alarm priority 1: [please,] wake me at 7:30`,
+    `urgent: make it priority (2)`,
+    `rank: give it priority {level}`,
+    `white: set the white to <warmth>`,
+    `route: light the way to the {shop}`,
+    `door: unlock flat 3-12`,
+  ]
+  requests = [
+    "Good night... house…",
+    "Please, wake me at 7:30",
+    "make it: priority 2",
+    "give it priority -5",
+    "set the white to 2,700",
+    "light the way to the 7-11",
+    "unlock flat 3-12",
+  ]
+  with_tool(() => {
+    expect run_on(file, "match book", requests) == printed(0, [
+      `understood: "good night house"`,
+      `  night (line 5): good night house`,
+      `understood: "please wake me at 7:30"`,
+      `  alarm (line 6, priority 1): please wake me at 7:30`,
+      `understood: "make it priority 2"`,
+      `  urgent (line 7): make it priority 2`,
+      `understood: "give it priority -5"`,
+      `  rank (line 8): give it priority {level = -5}`,
+      `understood: "set the white to 2,700"`,
+      `  white (line 9): set the white to 2,700`,
+      `understood: "light the way to the 7-11"`,
+      `  route (line 10): light the way to the {shop = corner shop (7-11)}`,
+      `understood: "unlock flat 3-12"`,
+      `  door (line 11): unlock flat 3-12`,
+    ])
+  })
+}
+
 test "the summary's counts have commas" {
   expect report.summary(1000, 1200, 34_000)
     == "1,000 phrases, 35,200 collisions: 1,200 ambiguous, 34,000 settled"
