@@ -1,0 +1,67 @@
+// Each test writes one kind of slip in many ways, and in every kind of line. Beside them are texts
+// that only look like it, which have to be accepted.
+import ./phrases
+
+// Each `@` stands for the text that's tried, which is on the file's second line.
+const in_patterns: [Str] = ["go: go @", "go: (go @ | x) x", "go: go [[x] @ x]", "<unused> = go @"]
+const in_list = `{unused} = x | @`
+const in_nickname = `{a = x} = y | @`
+const in_wake_word = "wake = y | @"
+const in_comment = "go: go # @"
+
+// The file has to be refused at that line with this advice, or accepted if there's none.
+fn expect_advice(place: Str, text: Str, advice: Str?) {
+  line = place.replace("@", text)
+  var outcome = "{line} is accepted"
+  _ = phrases.parse("\{a} = x | 5\n{line}") catch bad {
+    expect bad.line == 2
+    outcome = "{line} is refused: {bad.problem.message()}"
+  }
+
+  expect outcome.contains(advice else "is accepted")
+}
+
+// Every text that has at most this many of these pieces.
+fn texts_of(pieces: [Str], most: Int) -> List<Text> {
+  if most == 0 { return [""] }
+  [""] + texts_of(pieces, most - 1).flat_map(rest => pieces.map(piece => piece + rest))
+}
+
+fn is_between_digits(chars: [Char], at: Int) -> Bool {
+  chars.get(at - 1) is some('0'..='9') and chars.get(at + 1) is some('0'..='9')
+}
+
+test "a pattern may have a colon just where it's between two digits" {
+  place = each(in_patterns)
+  for text in texts_of([":", "0", "9", "x", " ", "\""], 4) {
+    chars = text.char_list()
+    var advice: Str? = none
+    for at, c in chars {
+      if c == ':' and not is_between_digits(chars, at) { advice = "as in `7:30`" }
+    }
+
+    expect_advice(place, text, advice)
+  }
+}
+
+test "a pattern can't have the word priority directly before a whole number" {
+  place = each(in_patterns)
+  for word in ["priority", "PRIORITY", "“Priority”", "prio\u{ad}rity"] {
+    for gap in [" ", "\t ", "\u{a0}", " ! "] {
+      for number in ["0", "2", "-2", "+2", "02", "2.", "2 x", "\"2\"", "99999999999999999999"] {
+        expect_advice(place, word + gap + number, "write `priority (2)`")
+      }
+
+      for other in ["", "(2)", "[2]", `{a}`, "| 2", "x 2", "2nd", "2.5", "2:30", "-", "--2"] {
+        expect_advice(place, word + gap + other, none)
+      }
+    }
+  }
+
+  expect_advice(place, each("(priority) 2", "priority2", "top-priority 2", "2 priority"), none)
+}
+
+test "only a pattern is refused for a colon or a priority" {
+  place = each(in_list, in_nickname, in_wake_word, in_comment)
+  expect_advice(place, each("priority 2", "priority 2: x", "x: y", "7:"), none)
+}
