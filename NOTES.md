@@ -61,6 +61,9 @@ The rest are as built:
 - A file is refused as a whole, with the line of one mistake, even if that's in an unused definition.
   Mistakes include a phrase whose every word is optional, an empty alternative, brackets inside a word
   (`light[s]`, `{hour}:{minute}`), and a range outside a blank's list.
+- The digits around a colon or a comma, and those of a number in a slip, are 0 to 9. After `priority`,
+  a whole number is any digits, with or without a sign. Punctuation that's dropped doesn't set the two
+  apart, so `priority, 2` is refused too.
 - Only `|` sets names, nicknames or wake words apart, so a comma or a semicolon inside one is
   refused. The exception is a single comma between digits, so `1,000` and `1,2` are each one name.
 - In a blank's list, two or more dots or `…` after a number have to be a range, written like `0..100`,

@@ -53,6 +53,16 @@ U+2066 to U+2069 and U+FEFF. So they never split a word, and a line with nothing
 invisible characters, other scripts' punctuation (`。`, `।`, `؟`) and the Turkish dotless ı still make
 words differ, so phrases that differ only in those ways aren't reported as colliding.
 
+## Slips that are refused
+Some slips would be read as plain words, and hide a collision. So a file that has one is refused, with
+its line and what to write instead. A pattern here is a phrase's or a part's. Comments and requests may
+hold anything.
+
+**A misplaced priority.** In a pattern, a colon is allowed only between two digits, as in `7:30`, and
+the word `priority` can't stand directly before a whole number. That refuses `a: lights on priority 2`,
+`a: priority 2: lights on` and `on: lights on; off: lights off`. To mean those words, write
+`priority (2)`. `priority two` is still just words.
+
 ## Nicknames and presets
 In `{BLANK = NAME}`, NAME has to be on that blank's list: written there, in a range, or through another
 blank. A nickname doesn't count as NAME. A pattern can't have a `{BLANK = NAME}`.

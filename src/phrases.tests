@@ -136,6 +136,8 @@ test "a pattern is accepted just when its brackets are around whole words of its
   sentence = "go {chosen.map(piece => if piece.has('x') { "x" } else { piece }).join("")}"
   if words.split(sentence).count(word => word == "x") < chosen.count(piece => piece.has('x')) {
     expect parse(file) fails BadLine { line: 1, problem: :bracket_inside_word }
+  } else if chosen.count(piece => piece == ":") > chosen.join("").count("7:7") {
+    expect parse(file) fails BadLine { line: 1, problem: :stray_colon }
   } else if chosen.count(piece => piece == `{x}`) > 1 {
     expect parse(file) fails BadLine { line: 1, problem: :filled_twice("x") }
   } else {

@@ -8,6 +8,8 @@ pub type Problem =
   | spaced_action
   | bad_label(Text)
   | bad_priority
+  | misplaced_priority
+  | stray_colon
   | missing(Char)
   | unexpected(Char)
   | bracket_inside_word
@@ -39,6 +41,8 @@ pub fn Problem.message(self) -> Text {
     :spaced_action => "an action is one word, as in `lights_on:` or `lights_on priority 2:`"
     :bad_label(label) => "\"{label}\" isn't a label: use letters, digits, _ and -"
     :bad_priority => "a priority is a whole number that fits in 64 bits"
+    :misplaced_priority => "a priority goes before the colon, as in `on priority 2:`: for those words, write `priority (2)`"
+    :stray_colon => "a pattern's `:` needs a digit on each side, as in `7:30`: drop it, or give each phrase a line"
     :missing(mark) => "expected `{mark}`"
     :unexpected(mark) => "unexpected `{mark}`"
     :bracket_inside_word => "brackets go around whole words: write (light | lights), not light[s]"

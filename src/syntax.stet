@@ -169,12 +169,52 @@ fn parse_heading(edit input: scan.Scanner) -> Heading {
   parse_phrase_heading(edit input)
 }
 
+fn is_digits(text: Str) -> Bool {
+  not text.is_empty() and text.bytes.all(byte => byte.is_digit())
+}
+
+fn without_sign(number: Str) -> Str {
+  if number.get(0) is some('-' | '+') { number[1..] } else { number }
+}
+
+fn is_between_digits(before: Str, after: Str) -> Bool {
+  before.bytes.last() is some('0'..='9') and after.get(0) is some('0'..='9')
+}
+
+// "lights on priority 2" would pass for a sentence of four words.
+fn has_misplaced_priority(tokens: [Token]) -> Bool {
+  for at in 1..tokens.size {
+    (:word("priority"), :word(next)) = (tokens[at - 1], tokens[at]) else continue
+    if is_digits(without_sign(next)) { return true }
+  }
+
+  false
+}
+
+// "on: lights on; off: lights off" would pass for one phrase.
+fn has_stray_colon(text: Str) -> Bool {
+  pieces = text.split_text(":")
+  for at in 1..pieces.size {
+    if not is_between_digits(pieces[at - 1], pieces[at]) { return true }
+  }
+
+  false
+}
+
+// Reads the pattern of a phrase or a part.
+fn parse_pattern_tokens(text: Str) -> List<Token> {
+  tokens = parse_tokens(text)
+  if has_misplaced_priority(tokens) { fail Problem.misplaced_priority }
+  if has_stray_colon(text) { fail Problem.stray_colon }
+  tokens
+}
+
 // "kitchen, hall" would pass for one name. A name may have one comma, in a number such as "1,000".
 fn has_comma_between_names(entry: Str) -> Bool {
   (name, _) = unicode.split_suffix_where(entry, c => c == ' ' or words.is_closing_punctuation(c))
   name.has(';') or match name.split_text(",") {
     [_] => false
-    [left, right] => not (left.bytes.last() is some('0'..='9') and right.get(0) is some('0'..='9'))
+    [left, right] => not is_between_digits(left, right)
     else => true
   }
 }
@@ -207,7 +247,7 @@ fn parse_line(number: Int, text: Str) -> Line {
   var input = scan.new(text)
   heading = parse_heading(edit input)
   tokens = match heading {
-    :phrase(_, _, _) | :definition(:part(_)) => parse_tokens(input.rest)
+    :phrase(_, _, _) | :definition(:part(_)) => parse_pattern_tokens(input.rest)
     :definition(:blank(_)) => parse_list(input.rest)
     // Advice on how to write a range or a bracket would mislead, since a nickname can have neither.
     :nicknames(_) => parse_list(input.rest) catch problem {
