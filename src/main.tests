@@ -626,6 +626,21 @@ test "a misplaced priority, or a second phrase on a line, is refused" with scena
   })
 }
 
+const dots_advice = "leave out the dots: `..` and `…` are only for a range in a blank's list, as in `\{level} = 0..100`"
+const dash_advice = "write a range with two dots, as in `0..100`, or make this a nickname, as in `\{shop = deli} = 7-11`"
+
+test "a mistyped range is refused, and not taken for words" with scenarios {
+  (dim, half) = (`dim: dim to {level}`, "half: dim to 50")
+  dashed = each(`{level} = 0-100`, `{level} = max | 0-100`)
+  dotted = each(`{level} = 0% ... 100%`, `{level} = 1 | 2 | ... 100`)
+  with_tool(() => {
+    expect run_on([dashed, dim, half], "check book") == refused("book:1: {dash_advice}")
+    expect run_on([dim, half, dotted], "check book") == refused("book:3: {dots_advice}")
+    expect run_on(["dim: dim to <level>", "<level> = 0…100", half], "check book")
+      == refused("book:2: {dots_advice}")
+  })
+}
+
 test "what only looks like a slip is accepted, and a request may hold anything" with scenarios {
   file = [
     `{shop} = bakery | corner shop # and so on..., see: priority 2`,
