@@ -7,6 +7,7 @@ const in_patterns: [Str] = ["go: go @", "go: (go @ | x) x", "go: go [[x] @ x]", 
 const in_list = `{unused} = x | @`
 const in_nickname = `{a = x} = y | @`
 const in_wake_word = "wake = y | @"
+const in_names: [Str] = [`go {a = 5@}: go`, `{a = 5 @} = y`]
 const in_comment = "go: go # @"
 
 // The file has to be refused at that line with this advice, or accepted if there's none.
@@ -64,4 +65,60 @@ test "a pattern can't have the word priority directly before a whole number" {
 test "only a pattern is refused for a colon or a priority" {
   place = each(in_list, in_nickname, in_wake_word, in_comment)
   expect_advice(place, each("priority 2", "priority 2: x", "x: y", "7:"), none)
+}
+
+fn texts_with_dots() -> List<Text> {
+  texts_of(["0", "9", ".", "..", "…", " ", "%"], 4)
+    .filter(text => text.contains("..") or text.contains("…"))
+}
+
+test "outside a blank's list, dots are refused wherever they stand, but for a comment" {
+  place = each(in_patterns + in_names + [in_nickname, in_wake_word])
+  for text in texts_with_dots() {
+    expect_advice(place, text, "is refused")
+    expect_advice(in_comment, text, none)
+  }
+}
+
+test "in a blank's list, dots are accepted just in a proper range" {
+  // A range may be followed by a space or a full stop, as any word may.
+  var proper = Set<Text>()
+  for low in [0, 9, 90, 99] {
+    for high in [0, 9, 90, 99].filter(high => low <= high) {
+      for after in ["", " ", "."] { proper.extend(["{low}..{high}{after}", " {low}..{high}"]) }
+    }
+  }
+
+  for text in texts_with_dots() {
+    expect_advice(in_list, text, if proper.has(text) { none } else { "range" })
+  }
+}
+
+test "a range doesn't excuse other dots on its line" {
+  other = each("0..9..", "0..9...", "0..9…", "0..9 ..", ".. 0..9", "0..9 | x..", "x… | 0..9")
+  expect_advice(in_list, other, "leave out the dots")
+  expect_advice(in_list, `"0..9", | 20..30. | x.`, none)
+}
+
+test "single dots are accepted anywhere" {
+  place = each(in_patterns + [in_list, in_nickname, in_wake_word])
+  expect_advice(place, each("1.5", "no. 5.", "a.m.", "x. . x", ".5"), none)
+}
+
+test "two numbers joined by a dash are refused just as a whole name in a blank's list" {
+  numbers = ["0", "100", "05", "-5", "+5", "2.5", ".5", "99999999999999999999"]
+  dash = each("", " ", "\u{a0}") + each("-", "–") + each("", "\t ")
+  for low in numbers {
+    for high in numbers[..] + ["1,000"] {
+      text = low + dash + high
+      for name in [text, "“{text}”.", "{text} | 7"] { expect_advice(in_list, name, "`0..100`") }
+      for name in ["flat {text}", "{text} x", "{text}%", "{text}-3", "{low}{dash}x", low] {
+        expect_advice(in_list, name, none)
+      }
+
+      for place in in_patterns + [in_nickname, in_wake_word] { expect_advice(place, text, none) }
+    }
+  }
+
+  expect_advice(in_list, each("-", "5-", "- 5", "5 5", "1.2.3-4", "7:30-8:00", "5 | -5"), none)
 }
