@@ -66,8 +66,11 @@ The rest are as built:
   apart, so `priority, 2` is refused too.
 - Only `|` sets names, nicknames or wake words apart, so a comma or a semicolon inside one is
   refused. The exception is a single comma between digits, so `1,000` and `1,2` are each one name.
-- In a blank's list, two or more dots or `…` after a number have to be a range, written like `0..100`,
-  with no spaces or leading zeros. For minutes, list `00 | 01 | …` and then `10..59`.
+- A proper range is written like `0..100`, with no spaces or leading zeros. For minutes, list `00` to
+  `09` one by one, and then `10..59`. In a list, `0. .100` is refused too.
+- Stray dots are refused in a nickname, a wake word and the NAME of `{BLANK = NAME}` too.
+- The two numbers that a dash can't join may have a sign, a point or a comma, so `-5 - 5` and
+  `0.5-1.5` are refused as names.
 - On standard input, blank lines are skipped, a line that isn't UTF-8 ends the run, and the exit code
   is otherwise the highest of the requests' codes.
 - A file's name is used as it's given, with any invisible characters.

@@ -63,6 +63,12 @@ the word `priority` can't stand directly before a whole number. That refuses `a:
 `a: priority 2: lights on` and `on: lights on; off: lights off`. To mean those words, write
 `priority (2)`. `priority two` is still just words.
 
+**A mistyped range.** `…`, or two dots in a row, is allowed only in a proper range in a blank's list. That
+refuses `0% ... 100%`, `1 | 2 | ... 100` and `<level> = 0…100`. A name on that list also can't be just
+two numbers joined by `-` or `–`, with or without spaces, such as `0-100`. A nickname, a wake word or a
+pattern may still have `7-11`. Other ways to mistype a range aren't caught: `0 to 100` is still one name,
+and so is `0%-100%`.
+
 ## Nicknames and presets
 In `{BLANK = NAME}`, NAME has to be on that blank's list: written there, in a range, or through another
 blank. A nickname doesn't count as NAME. A pattern can't have a `{BLANK = NAME}`.

@@ -279,8 +279,8 @@ test "however a range is typed, it's refused or has both its ends as they were w
   expect accepts(file, "set {low}") and accepts(file, "set {high}")
 }
 
-test "dots that aren't a range are only punctuation" {
-  file = "go: 3... 2... \{song}\n\{song} = oops... again | 1.5 | no. 5. | 7..9."
+test "single dots are only punctuation" {
+  file = "go: 3. 2. \{song}\n\{song} = oops. again | 1.5 | no. 5. | 7..9."
   expect accepts(file, "3 2 {each("oops again", "1.5", "no 5", "8")}")
 }
 
@@ -339,7 +339,8 @@ test "nicknames need a defined blank, and a name that's on its list" {
   expect complaint(lists + `{c = x} = y`) == `5: {c} isn't defined`
   expect complaint(lists + `{a = ?} = y`) == "5: expected a name after `\{a =`"
   expect complaint(lists + `{b = lounge} = y`) == `5: "lounge" isn't a name on the list of {b}`
-  name = each("attic", "living", "lounge", "hall", "10", "05", "0..9")
+  expect parse(lists + `{a = 0..9} = y`) fails BadLine { line: 5, problem: :stray_dots }
+  name = each("attic", "living", "lounge", "hall", "10", "05")
   expect complaint("{lists}\{a = {name}} = y") == "5: \"{name}\" isn't a name on the list of \{a}"
 }
 

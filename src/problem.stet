@@ -22,6 +22,8 @@ pub type Problem =
   | comma_between_names
   | bad_range
   | misplaced_range
+  | stray_dots
+  | dashed_range
   | filled_twice(label: Text)
   | no_name(label: Text)
   | not_listed(label: Text, name: Text)
@@ -56,6 +58,8 @@ pub fn Problem.message(self) -> Text {
     :bad_range =>
       "a range is written like 0..100: low end first, up to 9999, with no spaces or leading zeros"
     :misplaced_range => "a range can only be in a blank's list, as in `\{level} = 0..100`"
+    :stray_dots => "leave out the dots: `..` and `…` are only for a range in a blank's list, as in `\{level} = 0..100`"
+    :dashed_range => "write a range with two dots, as in `0..100`, or make this a nickname, as in `\{shop = deli} = 7-11`"
     :filled_twice(label) =>
       "\{{label}} could be filled twice: define `\{other} = \{{label}}` for one"
     :no_name(label) => "expected a name after `\{{label} =`"

@@ -57,6 +57,11 @@ fn parse_symbol(edit input: scan.Scanner) -> Symbol? {
   none
 }
 
+// Does the text have dots besides those of its ranges? "0% ... 100%" would pass for four words.
+fn has_stray_dots(text: Str, range_count: Int) -> Bool {
+  text.contains("…") or text.count("..") > range_count
+}
+
 // Returns none, and reads nothing, unless the start of a `{BLANK = NAME}` comes next.
 fn parse_binding(edit input: scan.Scanner) -> Binding? {
   var ahead = copy input
@@ -66,6 +71,7 @@ fn parse_binding(edit input: scan.Scanner) -> Binding? {
   input = ahead
 
   label = parse_label(before.trim())
+  if has_stray_dots(after, range_count: 0) { fail Problem.stray_dots }
   name = words.split(after)
   if name.is_empty() { fail Problem.no_name(label) }
   Binding { label, name }
@@ -133,7 +139,6 @@ fn parse_word(word: Word) -> Token {
 
 fn parse_tokens(text: Str) -> List<Token> {
   if has_bracket_inside_word(text) { fail Problem.bracket_inside_word }
-  if text.contains(" .. ") { fail Problem.bad_range }  // The dots would pass for punctuation.
 
   var input = scan.new(text), tokens = List<Token>()
   loop {
@@ -141,10 +146,13 @@ fn parse_tokens(text: Str) -> List<Token> {
     if parse_symbol(edit input) is some(symbol) {
       tokens.push(:symbol(symbol))
     } else {
-      mark = input.next() else return tokens
+      mark = input.next() else break
       tokens.push(:mark(mark))
     }
   }
+
+  if has_stray_dots(text, tokens.count(token => token is :range(_, _))) { fail Problem.stray_dots }
+  tokens
 }
 
 // Reads nothing unless `wake =` comes next, since an action may be called `wake` too.
@@ -236,6 +244,25 @@ fn parse_list(text: Str) -> List<Token> {
   parse_tokens(text)
 }
 
+fn is_unsigned_number(text: Str) -> Bool {
+  text.count(".") <= 1 and is_digits(text.replace(".", "").replace(",", ""))
+}
+
+// "0-100" would pass for one name.
+fn is_dashed_range(entry: Str) -> Bool {
+  if not (entry.has('-') or entry.contains("–")) { return false }
+  name = words.split(entry).join(" ").replace("–", "-")
+  (low, some(high)) = without_sign(name).cut('-') else return false
+  is_unsigned_number(low.trim()) and is_unsigned_number(without_sign(high.trim()))
+}
+
+// Reads a blank's own list. Unlike a name, a nickname or a wake word may be "7-11".
+fn parse_names(text: Str) -> List<Token> {
+  tokens = parse_list(text)
+  if text.split('|').any(is_dashed_range) { fail Problem.dashed_range }
+  tokens
+}
+
 // "hall #upstairs" could be a name, or a name and a note. Only a digit shows that a # is in a word.
 fn has_stray_hash(text: Str) -> Bool {
   text.split_text("#")[1..].any(after => after.get(0) is not some('0'..='9'))
@@ -248,14 +275,18 @@ fn parse_line(number: Int, text: Str) -> Line {
   heading = parse_heading(edit input)
   tokens = match heading {
     :phrase(_, _, _) | :definition(:part(_)) => parse_pattern_tokens(input.rest)
-    :definition(:blank(_)) => parse_list(input.rest)
+    :definition(:blank(_)) => parse_names(input.rest)
     // Advice on how to write a range or a bracket would mislead, since a nickname can have neither.
     :nicknames(_) => parse_list(input.rest) catch problem {
-      fail if problem is :comma_between_names { problem } else { Problem.bad_nickname }
+      fail if problem is :comma_between_names | :stray_dots {
+        problem
+      } else {
+        Problem.bad_nickname
+      }
     }
     :wake_words => parse_list(input.rest) catch problem {
       if problem is :comma_between_names { fail Problem.comma_between_wake_words }
-      fail Problem.bad_wake_word
+      fail if problem is :stray_dots { problem } else { Problem.bad_wake_word }
     }
   }
 
