@@ -641,6 +641,18 @@ test "a mistyped range is refused, and not taken for words" with scenarios {
   })
 }
 
+const comma_advice =
+  "put `|` between alternatives: a comma or a semicolon in brackets or a part can only end one"
+
+test "a comma between alternatives is refused, and doesn't join them" with scenarios {
+  with_tool(() => {
+    expect run_on(["b: turn on", "a: (turn, switch) on"], "check book")
+      == refused("book:2: {comma_advice}")
+    expect run_on(["b: turn on", "a: <turn> on", "<turn> = turn, switch"], "check book")
+      == refused("book:3: {comma_advice}")
+  })
+}
+
 test "what only looks like a slip is accepted, and a request may hold anything" with scenarios {
   file = [
     `{shop} = bakery | corner shop # and so on..., see: priority 2`,
