@@ -122,3 +122,48 @@ test "two numbers joined by a dash are refused just as a whole name in a blank's
 
   expect_advice(in_list, each("-", "5-", "- 5", "5 5", "1.2.3-4", "7:30-8:00", "5 | -5"), none)
 }
+
+// A plain model of the comma or semicolon at this position, which goes by characters.
+fn joins_alternatives(line: [Char], at: Int) -> Bool {
+  depth = line[..at].count(c => c is '(' | '[') - line[..at].count(c => c is ')' | ']')
+  if depth == 0 and line[0] != '<' { return false }
+
+  next = line[at..].first_where(c => c is not (' ' | ',' | ';' | '"'))
+  if next is none or next is some('|' | ')' | ']') { return false }
+
+  var start = at, end = at
+  while line[start - 1] is not (' ' | '%') { start -= 1 }
+  while end < line.size and line[end] is not (' ' | '%' | '|' | ')' | ']') { end += 1 }
+  while end > at and line[end - 1] is ',' | ';' | '"' { end -= 1 }
+  not (line[at] == ','
+    and is_between_digits(line, at)
+    and line[start..end].count(c => c == ',') == 1)
+}
+
+test "in brackets or a part, a comma has to end an alternative or be alone in a number" {
+  place = each(
+    "go: go (x@) x",
+    "go: [x@] go",
+    "go: go ((x) x@|x)",
+    "<unused> = x@",
+    "<unused> = [x@] x",
+    "go: x@",
+    "go: [(x)] x@ (x)",
+  )
+  for text in texts_of([",", ";", "1", "1,1", " ", "\"", "%", " | x", " [x] "], 4) {
+    line = place.replace("@", text).char_list()
+    var advice: Str? = none
+    for at, c in line {
+      if c is ',' | ';' and joins_alternatives(line, at) { advice = "put `|` between" }
+    }
+
+    expect_advice(place, text, advice)
+  }
+}
+
+test "a comma doesn't end an alternative before a word, a blank or a bracket" {
+  text =
+    each(`x, {a}`, `{a}, x`, "x, (y)", "(x), (y)", "x,y", "x ,y", ", x", "x\u{37e} y", "1, 000")
+  expect_advice(each("go: go [@]", "<unused> = @"), text, "put `|` between")
+  expect_advice(each("go: @", in_comment), text, none)
+}
