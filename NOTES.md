@@ -66,6 +66,9 @@ The rest are as built:
   apart, so `priority, 2` is refused too.
 - Only `|` sets names, nicknames or wake words apart, so a comma or a semicolon inside one is
   refused. The exception is a single comma between digits, so `1,000` and `1,2` are each one name.
+- A comma ends an alternative if only spaces and dropped punctuation follow it there. One that does
+  isn't counted in its word, so `(1,000, | 2)` is accepted. In a pattern, the Greek question mark,
+  U+037E, counts as a semicolon.
 - A proper range is written like `0..100`, with no spaces or leading zeros. For minutes, list `00` to
   `09` one by one, and then `10..59`. In a list, `0. .100` is refused too.
 - Stray dots are refused in a nickname, a wake word and the NAME of `{BLANK = NAME}` too.

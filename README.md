@@ -39,7 +39,7 @@ This is from [examples/home.phrases](examples/home.phrases):
 
 Definitions may come in any order, but none may refer to itself. A sentence fills each blank at most
 once, so for a second room, define `{other_room} = {room}`. Brackets go around whole words. Case,
-double quotes and a word's closing `. , ; : ! ? …` are ignored.
+double quotes and a word's closing `. , ; : ! ? …` are ignored, except in the slips below.
 
 A line that begins with `#` is a comment. Further on in a line, a comment's `#` has to stand alone, as
 in `lights off # bedtime`. A comment may hold anything. Outside one, a `#` is allowed only directly
@@ -68,6 +68,12 @@ refuses `0% ... 100%`, `1 | 2 | ... 100` and `<level> = 0…100`. A name on that
 two numbers joined by `-` or `–`, with or without spaces, such as `0-100`. A nickname, a wake word or a
 pattern may still have `7-11`. Other ways to mistype a range aren't caught: `0 to 100` is still one name,
 and so is `0%-100%`.
+
+**A comma between alternatives.** Inside brackets, and anywhere in a part's pattern, a comma or a
+semicolon is refused, as in `(turn, switch)` or `<turn> = turn, switch`. It's allowed there only if it
+ends an alternative, as in `[please,]`, or is the only comma in a word and between digits, as in `1,000`.
+Outside a phrase's brackets it's still allowed, as in `night: good night, house`. So
+`a: lights off, lights out` is still one sentence.
 
 ## Nicknames and presets
 In `{BLANK = NAME}`, NAME has to be on that blank's list: written there, in a range, or through another

@@ -93,8 +93,8 @@ test "a label has letters of any script, digits, _ and -, in any case" {
   expect phrase.priority == 3 and accepts(file, "go up")
 }
 
-test "punctuation and a percent sign may touch a bracket, and a part may have a comma" {
-  file = "set: <ask> “\{level}%”!\n<ask> = please, set\n\{level} = 5"
+test "punctuation and a percent sign may touch a bracket, and a comma may end a part" {
+  file = "set: <ask> “\{level}%”!\n<ask> = [please,] set,\n\{level} = 5"
   expect accepts(file, "please set 5%")
 }
 

@@ -13,6 +13,7 @@ pub type Problem =
   | missing(Char)
   | unexpected(Char)
   | bracket_inside_word
+  | comma_between_alternatives
   | no_words
   | all_optional
   | undefined(Text)
@@ -48,6 +49,8 @@ pub fn Problem.message(self) -> Text {
     :missing(mark) => "expected `{mark}`"
     :unexpected(mark) => "unexpected `{mark}`"
     :bracket_inside_word => "brackets go around whole words: write (light | lights), not light[s]"
+    :comma_between_alternatives =>
+      "put `|` between alternatives: a comma or a semicolon in brackets or a part can only end one"
     :no_words => "a pattern, a pair of brackets or an alternative has no words"
     :all_optional => "every word is optional, so silence would trigger this action"
     :undefined(symbol) => "{symbol} isn't defined"

@@ -209,23 +209,49 @@ fn has_stray_colon(text: Str) -> Bool {
   false
 }
 
-// Reads the pattern of a phrase or a part.
-fn parse_pattern_tokens(text: Str) -> List<Token> {
-  tokens = parse_tokens(text)
-  if has_misplaced_priority(tokens) { fail Problem.misplaced_priority }
-  if has_stray_colon(text) { fail Problem.stray_colon }
-  tokens
+fn without_closing_punctuation(text: Str) -> Str {
+  unicode.split_suffix_where(text, c => c == ' ' or words.is_closing_punctuation(c)).0
 }
 
-// "kitchen, hall" would pass for one name. A name may have one comma, in a number such as "1,000".
-fn has_comma_between_names(entry: Str) -> Bool {
-  (name, _) = unicode.split_suffix_where(entry, c => c == ' ' or words.is_closing_punctuation(c))
-  name.has(';') or match name.split_text(",") {
+// Is there a semicolon, or any comma but one in a number such as "1,000"?
+fn has_separator(text: Str) -> Bool {
+  text.has(';') or match text.split_text(",") {
     [_] => false
     [left, right] => not is_between_digits(left, right)
     else => true
   }
 }
+
+// "(turn, switch)" would pass for one alternative. A part's pattern stands as if in brackets.
+fn has_comma_between_alternatives(text: Str, is_part: Bool) -> Bool {
+  folded = text.replace("\u{37e}", ";")  // A word drops a Greek question mark as a semicolon.
+  var input = scan.new(folded), depth = if is_part { 1 } else { 0 }
+  loop {
+    between_marks = input.eat_chars_while(c => not is_mark(c))
+    mark = input.next()
+    ends_alternative = mark is none | some('|' | ')' | ']')
+    said = if ends_alternative { without_closing_punctuation(between_marks) } else { between_marks }
+    if depth > 0 and unicode.split_where(said, words.is_gap).any(has_separator) { return true }
+    match mark {
+      none => return false
+      some('(' | '[') => depth += 1
+      some(')' | ']') => depth -= 1
+      else => {}
+    }
+  }
+}
+
+// Reads the pattern of a phrase or a part.
+fn parse_pattern_tokens(text: Str, is_part: Bool) -> List<Token> {
+  tokens = parse_tokens(text)
+  if has_misplaced_priority(tokens) { fail Problem.misplaced_priority }
+  if has_stray_colon(text) { fail Problem.stray_colon }
+  if has_comma_between_alternatives(text, is_part) { fail Problem.comma_between_alternatives }
+  tokens
+}
+
+// "kitchen, hall" would pass for one name.
+fn has_comma_between_names(entry: Str) -> Bool { has_separator(without_closing_punctuation(entry)) }
 
 // Are there dots after a number that no word keeps? "0.. 100" would pass for a name of two words.
 fn has_broken_range(entry: Str) -> Bool {
@@ -274,7 +300,8 @@ fn parse_line(number: Int, text: Str) -> Line {
   var input = scan.new(text)
   heading = parse_heading(edit input)
   tokens = match heading {
-    :phrase(_, _, _) | :definition(:part(_)) => parse_pattern_tokens(input.rest)
+    :phrase(_, _, _) => parse_pattern_tokens(input.rest, is_part: false)
+    :definition(:part(_)) => parse_pattern_tokens(input.rest, is_part: true)
     :definition(:blank(_)) => parse_names(input.rest)
     // Advice on how to write a range or a bracket would mislead, since a nickname can have neither.
     :nicknames(_) => parse_list(input.rest) catch problem {
