@@ -84,7 +84,7 @@ test "with no words, each line of the input is a request" with scenarios {
         `  room_level (line 11): set {room = hall} to {level = 50 (half)}`,
       ])
     expect run_command("match home", input: "") == CommandResult {}
-    expect run_command("match home", input: [0xff]) == refused("a request isn't UTF-8")
+    expect run_command("match home", input: [0xff]) == printed(3, ["unknown: \"\u{fffd}\""])
   })
 }
 
@@ -102,10 +102,20 @@ test "after several requests, the exit code is the highest, in any order" with s
   })
 }
 
-test "a line that isn't UTF-8 ends the run, whatever came before it" with scenarios {
+test "a line that isn't UTF-8 is answered, and so are those after it" with scenarios {
+  on = [`understood: "lights on"`, `  on (line 1): lights on`]
   with_tool(() => {
-    expect run_command("match home", input: concat(["sing\n", [0xff], "\ndance\n"]))
-      == CommandResult { ..refused("a request isn't UTF-8"), stdout: "unknown: \"sing\"\n" }
+    write_file("book", "on: lights on")
+    expect run_command("match book", input: concat(["lights on\ncaf", [0xe9], " on\nlights on\n"]))
+      == printed(3, on[..] + ["unknown: \"caf\u{fffd} on\""] + on)
+  })
+}
+
+test "a file that isn't UTF-8 is refused" with scenarios {
+  with_tool(() => {
+    write_file("book", concat(["on: caf", [0xe9], " on"]))
+    result = run_command(each("check book", "match book"), input: "sing")
+    expect result.exit_code == 2 and result.stdout.is_empty() and result.stderr.contains("UTF-8")
   })
 }
 
