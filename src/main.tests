@@ -1,5 +1,6 @@
 // These tests run the real main on a simulated machine.
 import random
+import system
 import server/scenarios { CommandResult, run_command, write_file }
 import ./model
 
@@ -108,6 +109,43 @@ test "a line that isn't UTF-8 is answered, and so are those after it" with scena
     write_file("book", "on: lights on")
     expect run_command("match book", input: concat(["lights on\ncaf", [0xe9], " on\nlights on\n"]))
       == printed(3, on[..] + ["unknown: \"caf\u{fffd} on\""] + on)
+  })
+}
+
+// A request is some words and some odd bytes: stray, cut short, overlong, a surrogate, or valid.
+fn random_request(edit rng: random.Rng) -> List<u8> {
+  odd: List<List<u8>> = [
+    [],
+    [0xe9],
+    [0x80],
+    [0xff, 0xfe],
+    [0xe2, 0x82],
+    [0xf0, 0x9f, 0x98],
+    [0xc0, 0xaf],
+    [0xed, 0xa0, 0x80],
+    copy "é".bytes,
+    copy "\u{200b}".bytes,
+    copy "\u{fffd}".bytes,
+  ]
+  (first, second) = (odd[rng.below(odd.size)], odd[rng.below(odd.size)])
+  if rng.chance(0.5) {
+    concat(["caf", first, " on", second])
+  } else {
+    concat([first, second, "go"])
+  }
+}
+
+test "each line is answered as its bytes are on the command line" (seed: u32) with scenarios {
+  var rng = random.new(seed)
+  requests = List.filled_by(8, _ => random_request(edit rng))
+  with_tool(() => {
+    write_file("book", "a: go | café on\nb: go\nc: caf\u{fffd} on | \u{fffd}go")
+    answers = requests.map(bytes => run_command("match book '{system.decode_file_name(bytes)}'"))
+    expect answers.all(answer => answer.stderr.is_empty())
+    expect run_command("match book", input: requests.join("\n")) == CommandResult {
+      exit_code: answers.map(answer => answer.exit_code).max() else 0,
+      stdout: answers.map(answer => answer.stdout).join(""),
+    }
   })
 }
 
