@@ -74,7 +74,8 @@ The rest are as built:
 - Stray dots are refused in a nickname, a wake word and the NAME of `{BLANK = NAME}` too.
 - The two numbers that a dash can't join may have a sign, a point or a comma, so `-5 - 5` and
   `0.5-1.5` are refused as names.
-- On standard input, blank lines are skipped, a line that isn't UTF-8 ends the run, and the exit code
-  is otherwise the highest of the requests' codes.
+- On standard input, blank lines are skipped.
+- Each byte of a request that isn't UTF-8 is printed as one U+FFFD, but doesn't match a U+FFFD in a
+  phrase.
 - A file's name is used as it's given, with any invisible characters.
 - Control characters are printed as U+FFFD.

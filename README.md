@@ -140,8 +140,11 @@ line of standard input.
     understood: "set the living room to 50 %"
       room_level (line 11): set the {room = living room} to {level = 50} %
 
-The exit code is 0 if all is well, 1 if something is ambiguous, 2 for a bad file, input or command
-line, and 3 for an unknown request.
+A line that isn't UTF-8 is answered as the same bytes are on the command line, as in
+`unknown: "caf� on"`, and the run goes on. A phrase file that isn't UTF-8 is refused.
+
+The exit code is 0 if all is well, 1 if something is ambiguous, 2 for a bad file or command line or for
+input that can't be read, and 3 for an unknown request. After several requests, it's the highest of theirs.
 
 ## What's proved, and what's tested
 The proofs are about runs that finish. They don't rule out a crash, or running out of time or memory.

@@ -75,7 +75,8 @@ fn match_request(book: [Phrase], text: Str) -> u8 {
   }
 }
 
-fn match_typed_requests(book: [Phrase]) -> u8 {
+// Only a failure to read can end the run, and nothing that a line holds.
+fn match_typed_requests(book: [Phrase]) -> u8 fails io.Error {
   // The exit code is the highest of the requests' codes.
   claim if succeeds {
     every match_request(_, _) returned code { code <= result }
@@ -84,7 +85,8 @@ fn match_typed_requests(book: [Phrase]) -> u8 {
 
   var exit_code = Status.clear.exit_code
   io.each_stdin_line(system.no_limit, line => {
-    typed = line.utf8() else fail BadInput { message: "a request isn't UTF-8" }
+    // Bad bytes are escaped as an argument's are. `utf8_lossy` would give other words.
+    typed = line.utf8() else system.decode_file_name(line)
     text = words.without_invisible(typed)
     if not text.is_blank() { exit_code = max(exit_code, match_request(book, text)) }
   })
