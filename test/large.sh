@@ -68,3 +68,35 @@ grep -qxF '31 phrases, 1 collision: 1 ambiguous, 0 settled' out
 awk 'BEGIN { for (i = 0; i < 10000; i++) print "hey speaker" i " play scene 7" }' \
   | "$PROGRAM" match wake > out
 test "$(grep -cxF '  scene7 (line 10008): play scene 7' out)" = 10000
+
+# Lists a part whose alternatives all begin with the same text, as in `the lamp0 | the lamp1`.
+alike() {
+  awk -v start="$1" -v count="$2" 'BEGIN {
+    printf "<device> = %s lamp0", start
+    for (i = 1; i < count; i++) printf " | %s lamp%d", start, i
+    print ""
+  }'
+}
+
+# Each of these takes about a second. Trying each pair of alternatives would take minutes.
+for start in 'the' '[the]'; do
+  alike "$start" 200 > devices
+  awk 'BEGIN { for (i = 0; i < 300; i++) print "scene" i ": set <device> to scene" i }' >> devices
+  echo 'last: set the lamp199 to scene299' >> devices
+
+  code=0
+  timeout 30 "$PROGRAM" check devices > out || code=$?
+  test "$code" = 1
+  diff - out <<'END'
+ambiguous: "set the lamp199 to scene299"
+  scene299 (line 301): set the lamp199 to scene299
+  last (line 302): set the lamp199 to scene299
+
+301 phrases, 1 collision: 1 ambiguous, 0 settled
+END
+
+  alike "$start" 4000 > songs
+  printf 'play: play <device>\nloud: play <device> loudly\n' >> songs
+  timeout 30 "$PROGRAM" check songs > out
+  grep -qxF '2 phrases, no collisions' out
+done
