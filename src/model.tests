@@ -46,6 +46,14 @@ fn followed_by(first: Written, second: Written) -> Written {
   Written { text: "{first.text} {second.text}", sayings, labels: first.labels + second.labels }
 }
 
+fn either(first: Written, second: Written) -> Written {
+  Written {
+    text: "({first.text} | {second.text})",
+    sayings: first.sayings + second.sayings,
+    labels: first.labels + second.labels,
+  }
+}
+
 // Any later pattern may use the blanks and the parts that have been defined.
 type Author {
   rng: Rng,
@@ -121,25 +129,28 @@ fn Author.pattern(edit self, depth: Int, filled: [Text]) -> Written {
   if depth == 0 { return @item(filled) }
 
   first = @pattern(@rng.below(depth), filled)
-  match @rng.below(6) {
+  match @rng.below(7) {
     0 | 1 => Written {
       text: "[{first.text}]",
       sayings: first.sayings + [Saying { words: [], blanks: [] }],
       labels: first.labels,
     }
-    2 => {
-      second = @pattern(depth - 1, filled)
-      Written {
-        text: "({first.text} | {second.text})",
-        sayings: first.sayings + second.sayings,
-        labels: first.labels + second.labels,
-      }
-    }
+    2 => either(first, @pattern(depth - 1, filled))
     3 if first.sayings.size <= most_sayings => {
       part = Written { ..first, text: "<part{@parts.size}>" }
       @definitions.push("{part.text} = {first.text}")
       @parts.push(part)
       part
+    }
+    4 => {
+      // These two alternatives begin alike, or the first is how the second begins.
+      one = if @rng.chance(0.8) {
+        followed_by(first, @item(first.labels + filled))
+      } else {
+        copy first
+      }
+
+      either(one, followed_by(first, @item(first.labels + filled)))
     }
     else => followed_by(first, @pattern(depth - 1, first.labels + filled))
   }
