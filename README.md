@@ -190,13 +190,15 @@ is only tested.
 - Telling whether a line is a phrase, a definition, nicknames or wake words, and reading a phrase's
   action, priority and presets from its text.
 - Finding comments, and refusing any other `#` that has no digit after it.
+- That the three kinds of slip listed above are refused, and that what only looks like one isn't.
 - That the invisible characters listed above change nothing, in a file or a request.
 - That a good file is accepted, that the other mistakes are refused, and what's said of a bad file,
   including which loop is shown.
 - An answer's first line, the text that explains a reading, including that it leaves out the wake word,
   and the summary's counts.
-- That each line of input is answered, and that every answer, every collision and the exit code reach
-  the terminal.
+- That each line of input is answered, whatever its bytes, and that every answer, every collision and the
+  exit code reach the terminal.
+- That alternatives which begin alike don't slow `check` down.
 
 Besides examples, the tests compare the word graphs, the answers and the printed text with a model
 that lists every sentence of small random files.
@@ -210,6 +212,12 @@ range of 4,500 numbers take about 20 seconds, and two phrases of one action that
 10,000 numbers take about 7. A nickname costs as much as another name, and a preset about as much as
 another blank. One nickname that's given to 10,000 names takes about 2 seconds for two phrases, and so
 do two phrases with 10,000 presets each.
+
+Alternatives that begin with the same words, brackets, part or blank cost about as much as a blank's
+names. 300 phrases that share a part of 200, written as `the lamp0` or `[the] lamp0`, take under a second
+and 25 MB. It's still costly if each alternative has optional words of its own at its start, as in
+`[artist0] song0 | [artist1] song1`: with 4,000, two phrases take about 7 seconds and 2 GB. Written as
+`artist0 song0 | song0`, they're cheap.
 
 Wake words cost `check` about as much as a blank of those names at the start of every phrase. With 300
 short phrases, 1,000 wake words take 2 to 9 seconds, and 10,000 that begin alike take about 30 seconds

@@ -1,10 +1,11 @@
 // Compiles patterns into a graph without cycles. A pattern's sentences are spelled by the paths
 // from its start to the end, which all the patterns share.
+import fnv
 import ./pattern { Blank, Filling, Name, Pattern, Progress, lead_in_turn, leads, matches }
 import ./wake { WakeWords }
 import ./words { Word }
 
-part proofs/paths, proofs/endings, proofs/wake_words
+part proofs/paths, proofs/endings, proofs/junctions, proofs/wake_words
 
 pub type NodeId = Size
 pub const end: NodeId = 0
@@ -130,13 +131,18 @@ fn WordGraph.connect_name(
   proof names_stay_spelled(before, self, blank.label, from, to)
 }
 
-fn WordGraph.connect_names(edit self, blank: Frozen<Blank>, from: NodeId, to: NodeId) {
-  proved require @may_join(:blank(blank), from, to)
-  claim @includes(old self)
+fn WordGraph.connect_names(
+  edit self,
+  blank: Frozen<Blank>,
+  from: NodeId,
+  to: NodeId,
+  edit node_after: SharedNodes,
+) {
+  proved require @may_join(:blank(blank), from, to) and @has_edges_of(node_after)
+  claim @includes(old self) and @has_edges_of(node_after)
   claim @spells(:blank(blank), from, to)
 
   _ = @label_number(blank.label)
-  var node_after: SharedNodes = Map()
   for name in blank.names {
     invariant every other in blank.names {
       _rest.has(other) or @spells_name(blank.label, other, other, from, to)
@@ -162,18 +168,85 @@ fn WordGraph.connect_names(edit self, blank: Frozen<Blank>, from: NodeId, to: No
   }
 }
 
+// Alternatives that begin alike share nodes too, such as the one after "[the]" in
+// "[the] lamp | [the] fan". A pattern can't be a key, so a part is looked up by its hash.
+data Junction { part: read Pattern, node: NodeId }
+type Junctions = Map<(NodeId, u64), Junction>
+
+// The hash only proposes a node. It stops at this depth, or nested brackets would take quadratic
+// time.
+const hashed_depth = 32
+
+fn hash(pattern: Pattern, depth: Int = 0) -> u64 {
+  if depth == hashed_depth { return 0 }
+  match pattern {
+    :word(word) => fnv.hash_64(word)
+    :blank(blank) => fnv.hash_64(blank.label, fnv.hash_64("\{"))
+    :sequence(parts) => hash_all("(", parts, depth + 1)
+    :choice(options) => hash_all("|", options, depth + 1)
+  }
+}
+
+fn hash_all(mark: Str, patterns: [Pattern], depth: Int) -> u64 {
+  var combined = fnv.hash_64(mark)
+  for pattern in patterns {
+    combined = fnv.hash_64(hash(pattern, depth).le_bytes(), combined)
+  }
+
+  combined
+}
+
+// Returns the node that this part of a sequence leads to, and adds its paths if they're new.
+fn WordGraph.connect_part(
+  edit self,
+  part: Pattern,
+  from: NodeId,
+  edit node_after: SharedNodes,
+  edit junctions: Junctions,
+) -> NodeId {
+  from part
+  proved require from < @nodes.size and @has_edges_of(node_after) and @has_junctions(junctions)
+  claim @includes(old self) and @has_edges_of(node_after) and @has_junctions(junctions)
+  claim @spells(part, from, result) and @follows_part(part, from, result)
+
+  key = (from, hash(part))
+  if junctions.get(key) is some(known) and known.part == part {
+    proof equal_patterns_are_spelled_alike(self, known.part, part, from, known.node)
+    proof equal_patterns_span_alike(known.part, part)
+    return known.node
+  }
+
+  node = @add_node(proof_only(:after(part, @endings[from])))
+  proof junctions_stay(old self, self, junctions)
+  @connect(part, from, node, edit node_after, edit junctions)
+  junctions[key] = Junction { part, node }
+  node
+}
+
 // Adds paths that spell the pattern's sentences. None leads back into `from` or onward from `to`,
 // so alternatives can share those two nodes without mixing.
-fn WordGraph.connect(edit self, pattern: Pattern, from: NodeId, to: NodeId) {
+fn WordGraph.connect(
+  edit self,
+  pattern: Pattern,
+  from: NodeId,
+  to: NodeId,
+  edit node_after: SharedNodes,
+  edit junctions: Junctions,
+) {
+  from pattern
   proved require @may_join(pattern, from, to)
-  claim @includes(old self) and @spells(pattern, from, to)
+  proved require @has_edges_of(node_after) and @has_junctions(junctions)
+  claim @includes(old self) and @has_edges_of(node_after) and @has_junctions(junctions)
+  claim @spells(pattern, from, to)
 
   match pattern {
     :word(word) => @add_edge(from, word, Edge { to })
-    :blank(blank) => @connect_names(blank, from, to)
+    :blank(blank) => @connect_names(blank, from, to, edit node_after)
     :choice(options) => for done, option in options {
+      invariant @includes(old self) and @has_edges_of(node_after) and @has_junctions(junctions)
+
       spec before = self
-      @connect(option, from, to)
+      @connect(option, from, to, edit node_after, edit junctions)
       prove every i in 0..done { @spells(options[i], from, to) } by {
         stays_spelled(before, self, options[i], from, to)
       }
@@ -182,22 +255,26 @@ fn WordGraph.connect(edit self, pattern: Pattern, from: NodeId, to: NodeId) {
     :sequence(parts) => {
       var at = from
       for index, part in parts {
-        invariant @includes(old self) and @spells_in_turn(parts, index, from, at)
+        invariant @includes(old self) and @has_edges_of(node_after) and @has_junctions(junctions)
+        invariant @spells_in_turn(parts, index, from, at)
         invariant if index < parts.size { @follows_parts(parts, index, from, at) } else { at == to }
 
         spec before = self
-        next = if index == parts.size - 1 {
-          to
+        spec previous = at
+        if index == parts.size - 1 {
+          @connect(part, at, to, edit node_after, edit junctions)
+          at = to
         } else {
-          @add_node(proof_only(:after(part, @endings[at])))
+          at = @connect_part(part, at, edit node_after, edit junctions)
+          proof one_more_part_follows(before, self, parts, index, from, previous, at)
         }
 
-        @connect(part, at, next)
-        proof parts_stay_spelled(before, self, parts, index, from, at)
-        at = next
+        proof parts_stay_spelled(before, self, parts, index, from, previous)
       }
     }
   }
+
+  proof junctions_stay(old self, self, old junctions)
 }
 
 // Do the paths from this node say all of the pattern's sentences, and no others?
@@ -210,7 +287,8 @@ pub fn WordGraph.add(edit self, pattern: Pattern) -> NodeId {
   claim @includes(old self) and @compiles(pattern, result)
 
   start = @add_node(proof_only(:all_of(pattern)))
-  @connect(pattern, start, end)
+  var node_after: SharedNodes = Map(), junctions: Junctions = Map()
+  @connect(pattern, start, end, edit node_after, edit junctions)
   start
 }
 
