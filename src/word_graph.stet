@@ -243,8 +243,6 @@ fn WordGraph.connect(
     :word(word) => @add_edge(from, word, Edge { to })
     :blank(blank) => @connect_names(blank, from, to, edit node_after)
     :choice(options) => for done, option in options {
-      invariant @includes(old self) and @has_edges_of(node_after) and @has_junctions(junctions)
-
       spec before = self
       @connect(option, from, to, edit node_after, edit junctions)
       prove every i in 0..done { @spells(options[i], from, to) } by {
@@ -256,6 +254,8 @@ fn WordGraph.connect(
       var at = from
       for index, part in parts {
         invariant @includes(old self) and @has_edges_of(node_after) and @has_junctions(junctions)
+
+        // The paths to `at` say the parts so far, and nothing else.
         invariant @spells_in_turn(parts, index, from, at)
         invariant if index < parts.size { @follows_parts(parts, index, from, at) } else { at == to }
 
@@ -273,8 +273,6 @@ fn WordGraph.connect(
       }
     }
   }
-
-  proof junctions_stay(old self, self, old junctions)
 }
 
 // Do the paths from this node say all of the pattern's sentences, and no others?
