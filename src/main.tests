@@ -659,6 +659,127 @@ test "a bad wake word refuses the file" with scenarios {
   })
 }
 
+test "a loop through two parts refuses the file, though no phrase uses it" with scenarios {
+  file = ["on: lights on", "<ask> = please [<more>]", "<more> = really <ask>"]
+  with_tool(() => {
+    expect run_on(file, "check book")
+      == refused("book:2: <ask> refers to itself: <ask> -> <more> -> <ask>")
+  })
+}
+
+test "a broken range among nicknames gets advice on nicknames" with scenarios {
+  file = [`{level} = 0..100`, `{level = 50} = half | 40.. 60`, `dim: dim to {level}`]
+  with_tool(() => {
+    expect run_on(file, "check book")
+      == refused("book:2: a nickname is plain words, with no brackets, range, part or blank")
+  })
+}
+
+test "an ambiguous sentence is shown, though a shorter one is settled" with scenarios {
+  file = ["a: lights [down [low]]", "b: lights [down] [low]", "c priority 1: lights"]
+  with_tool(() => {
+    expect run_on(file, "check book") == printed(1, [
+      `ambiguous: "lights down"`,
+      `  a (line 1): lights down`,
+      `  b (line 2): lights down`,
+      "",
+      `settled: "lights"`,
+      `  a (line 1): lights`,
+      `  c (line 3, priority 1): lights`,
+      `  c (line 3) has a higher priority`,
+      "",
+      `settled: "lights"`,
+      `  b (line 2): lights`,
+      `  c (line 3, priority 1): lights`,
+      `  c (line 3) has a higher priority`,
+      "",
+      `3 phrases, 3 collisions: 1 ambiguous, 2 settled`,
+    ])
+  })
+}
+
+test "a phrase with a negative priority is a fallback" with scenarios {
+  file = [
+    `{room} = hall | den | attic`,
+    `ask priority -1: light the {room}`,
+    `hall_on: light the hall`,
+    `den_on: light the den`,
+    `scene: light the den [up]`,
+  ]
+  requests = ["Light the attic.", "light the den", "", "light the hall"]
+  with_tool(() => {
+    expect run_on(file, "match book", requests) == printed(1, [
+      `understood: "light the attic"`,
+      `  ask (line 2, priority -1): light the {room = attic}`,
+      `ambiguous: "light the den"`,
+      `  den_on (line 4): light the den`,
+      `  scene (line 5): light the den`,
+      `  outranked: ask (line 2, priority -1): light the {room = den}`,
+      `understood: "light the hall"`,
+      `  hall_on (line 3): light the hall`,
+      `  outranked: ask (line 2, priority -1): light the {room = hall}`,
+    ])
+  })
+}
+
+test "check shows the collisions of a wake word that begins another, or a phrase" with scenarios {
+  file = [
+    "wake = hey | hey house",
+    "all_on: house lights",
+    "here_on: lights",
+    "sleep priority 1: hey off",
+    "all_off: off",
+  ]
+  with_tool(() => {
+    expect run_on(file, "check book") == printed(1, [
+      `ambiguous: "hey house lights"`,
+      `  all_on (line 2): house lights`,
+      `  here_on (line 3): lights`,
+      "",
+      `settled: "hey off"`,
+      `  sleep (line 4, priority 1): hey off`,
+      `  all_off (line 5): off`,
+      `  sleep (line 4) has a higher priority`,
+      "",
+      `4 phrases, 2 collisions: 1 ambiguous, 1 settled`,
+    ])
+  })
+}
+
+test "alternatives that begin alike keep their own endings" with scenarios {
+  file = [
+    `{room} = big hall`,
+    `{lamp} = big lamp`,
+    `a: {room} on | {lamp} off | [the] fan up | [the] blind down`,
+    `b: big lamp on | big hall off | the fan down | blind up`,
+    `c: big lamp off`,
+  ]
+  with_tool(() => {
+    expect run_on(file, "check book") == printed(1, [
+      `ambiguous: "big lamp off"`,
+      `  a (line 3): {lamp = big lamp} off`,
+      `  c (line 5): big lamp off`,
+      "",
+      `3 phrases, 1 collision: 1 ambiguous, 0 settled`,
+    ])
+  })
+}
+
+test "a negative number with an invisible character still fills a blank" with scenarios {
+  file = [`{degrees} = -5 | 0..30`, `chill: set {degrees}`]
+  with_tool(() => {
+    expect run_on(file, "match book set -\u{200e}5")
+      == printed(0, [`understood: "set -5"`, `  chill (line 2): set {degrees = -5}`])
+  })
+}
+
+test "after --, even --help is a word of the request" with scenarios {
+  with_tool(() => {
+    expect run_on(["play: play -x [--help]"], "match book -- play -x --help")
+      == printed(0, [`understood: "play -x --help"`, `  play (line 1): play -x --help`])
+  })
+}
+
 const priority_advice =
   "a priority goes before the colon, as in `on priority 2:`: for those words, write `priority (2)`"
 
