@@ -3,6 +3,9 @@ import scan
 import unicode
 import ./pattern { Binding }
 import ./problem { BadLine, Problem }
+import ./syntax/digits { is_between_digits, is_digits, without_sign }
+import ./syntax/ranges { RangeEnd }
+import ./syntax/source
 import ./words { Word }
 
 // Something that one line defines, and that other lines can use.
@@ -14,9 +17,6 @@ pub fn Symbol.spelling(self) -> Text {
     :blank(label) => "\{{label}}"
   }
 }
-
-// Each number in a range becomes a name, so a slip such as 0..1000000000 would use up the memory.
-pub type RangeEnd = Int where 0 <= it <= 9999
 
 pub type Heading =
   | phrase(action: Text, presets: List<Binding>, priority: Int)
@@ -57,11 +57,6 @@ fn parse_symbol(edit input: scan.Scanner) -> Symbol? {
   none
 }
 
-// Does the text have dots besides those of its ranges? "0% ... 100%" would pass for four words.
-fn has_stray_dots(text: Str, range_count: Int) -> Bool {
-  text.contains("…") or text.count("..") > range_count
-}
-
 // Returns none, and reads nothing, unless the start of a `{BLANK = NAME}` comes next.
 fn parse_binding(edit input: scan.Scanner) -> Binding? {
   var ahead = copy input
@@ -71,7 +66,7 @@ fn parse_binding(edit input: scan.Scanner) -> Binding? {
   input = ahead
 
   label = parse_label(before.trim())
-  if has_stray_dots(after, range_count: 0) { fail Problem.stray_dots }
+  if ranges.has_stray_dots(after, range_count: 0) { fail Problem.stray_dots }
   name = words.split(after)
   if name.is_empty() { fail Problem.no_name(label) }
   Binding { label, name }
@@ -123,17 +118,8 @@ fn has_bracket_inside_word(text: Str) -> Bool {
   })
 }
 
-// A range's names have no leading zeros, so "00..59" would have neither "00" nor "05".
-fn parse_range_end(digits: Str) -> RangeEnd? {
-  number = try digits.parse_digits(10)
-  if digits == "{number}" { RangeEnd.of(number) } else { none }
-}
-
 fn parse_word(word: Word) -> Token {
-  (first, some(last)) = word.cut_text("..") else return :word(word)
-  low = parse_range_end(first) else fail Problem.bad_range
-  high = parse_range_end(last) else fail Problem.bad_range
-  if low > high { fail Problem.bad_range }
+  (low, high) = ranges.parse(word) else return :word(word)
   :range(low, high)
 }
 
@@ -151,7 +137,10 @@ fn parse_tokens(text: Str) -> List<Token> {
     }
   }
 
-  if has_stray_dots(text, tokens.count(token => token is :range(_, _))) { fail Problem.stray_dots }
+  if ranges.has_stray_dots(text, tokens.count(token => token is :range(_, _))) {
+    fail Problem.stray_dots
+  }
+
   tokens
 }
 
@@ -175,18 +164,6 @@ fn parse_heading(edit input: scan.Scanner) -> Heading {
   }
 
   parse_phrase_heading(edit input)
-}
-
-fn is_digits(text: Str) -> Bool {
-  not text.is_empty() and text.bytes.all(byte => byte.is_digit())
-}
-
-fn without_sign(number: Str) -> Str {
-  if number.get(0) is some('-' | '+') { number[1..] } else { number }
-}
-
-fn is_between_digits(before: Str, after: Str) -> Bool {
-  before.bytes.last() is some('0'..='9') and after.get(0) is some('0'..='9')
 }
 
 // "lights on priority 2" would pass for a sentence of four words.
@@ -253,49 +230,25 @@ fn parse_pattern_tokens(text: Str, is_part: Bool) -> List<Token> {
 // "kitchen, hall" would pass for one name.
 fn has_comma_between_names(entry: Str) -> Bool { has_separator(without_closing_punctuation(entry)) }
 
-// Are there dots after a number that no word keeps? "0.. 100" would pass for a name of two words.
-fn has_broken_range(entry: Str) -> Bool {
-  unspaced = entry.replace(" ", "").replace("…", "...")
-  "0123456789".chars.any(digit => unspaced.contains("{digit}.."))
-    and not words.split(entry).any(word => word.contains(".."))
-}
-
 // Some mistakes in a list of names can't be seen once its punctuation has been dropped.
 fn parse_list(text: Str) -> List<Token> {
   for entry in text.split('|') {
     if has_comma_between_names(entry) { fail Problem.comma_between_names }
-    if has_broken_range(entry) { fail Problem.bad_range }
+    if ranges.has_broken_range(entry) { fail Problem.bad_range }
   }
 
   parse_tokens(text)
 }
 
-fn is_unsigned_number(text: Str) -> Bool {
-  text.count(".") <= 1 and is_digits(text.replace(".", "").replace(",", ""))
-}
-
-// "0-100" would pass for one name.
-fn is_dashed_range(entry: Str) -> Bool {
-  if not (entry.has('-') or entry.contains("–")) { return false }
-  name = words.split(entry).join(" ").replace("–", "-")
-  (low, some(high)) = without_sign(name).cut('-') else return false
-  is_unsigned_number(low.trim()) and is_unsigned_number(without_sign(high.trim()))
-}
-
 // Reads a blank's own list. Unlike a name, a nickname or a wake word may be "7-11".
 fn parse_names(text: Str) -> List<Token> {
   tokens = parse_list(text)
-  if text.split('|').any(is_dashed_range) { fail Problem.dashed_range }
+  if text.split('|').any(ranges.is_dashed_range) { fail Problem.dashed_range }
   tokens
 }
 
-// "hall #upstairs" could be a name, or a name and a note. Only a digit shows that a # is in a word.
-fn has_stray_hash(text: Str) -> Bool {
-  text.split_text("#")[1..].any(after => after.get(0) is not some('0'..='9'))
-}
-
 fn parse_line(number: Int, text: Str) -> Line {
-  if has_stray_hash(text) { fail Problem.stray_hash }
+  if source.has_stray_hash(text) { fail Problem.stray_hash }
 
   var input = scan.new(text)
   heading = parse_heading(edit input)
@@ -320,20 +273,6 @@ fn parse_line(number: Int, text: Str) -> Line {
   Line { number, heading, tokens }
 }
 
-// Within a line, a comment's # has to stand alone, so that "lamp #2" can be a name.
-fn without_comment(line: Str) -> Text {
-  parts = unicode.words(line)
-  if parts.first() is some(first) and first.starts_with("#") { return "" }
-  parts[..parts.find("#") else parts.size].join(" ")
-}
-
-// Editors end a line at these too. If one were taken for a space, it would hide the next line.
-fn is_other_line_break(c: Char) -> Bool { c is '\r' | '\u{b}' | '\u{85}' | '\u{2028}' | '\u{2029}' }
-
-fn split_lines(file: Str) -> List<Str> {
-  file.lines().flat_map(line => unicode.split_where(line, is_other_line_break))
-}
-
 // Leaves out the lines that are blank, or have only a comment.
 pub fn parse_lines(file: Str) -> List<Line> {
   claim if succeeds {
@@ -344,8 +283,8 @@ pub fn parse_lines(file: Str) -> List<Line> {
 
   visible = words.without_invisible(file)
   var lines = List<Line>()
-  for index, line in split_lines(visible) {
-    text = without_comment(line)
+  for index, line in source.split_lines(visible) {
+    text = source.without_comment(line)
     if text.is_empty() { continue }
     lines.push(parse_line(index + 1, text) catch problem {
       fail BadLine { line: index + 1, problem }
