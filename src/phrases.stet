@@ -4,7 +4,9 @@ import ./pattern {
   Binding, Blank, Filling, Name, Pattern, has_blank, matches, repeats_a_blank, share_a_blank,
 }
 import ./problem { BadLine, Problem }
-import ./syntax { Line, Symbol, Token }
+import ./symbols { Symbol }
+import ./syntax { Line }
+import ./syntax/tokens { Token }
 import ./wake { WakeWords }
 import ./words { Word }
 
