@@ -36,6 +36,19 @@ pub type Problem =
   | bad_wake_word
   | comma_between_wake_words
 
+// The three kinds of list are read alike, but each has its own words for a bad entry.
+pub table ListKind | comma_inside: Problem     | not_plain: Problem {
+  names            | :comma_between_names      | :bad_name
+  nicknames        | :comma_between_names      | :bad_nickname
+  wake_words       | :comma_between_wake_words | :bad_wake_word
+}
+
+// Returns what to say of a mistyped range, bracket or label in this kind of list. Advice on how to
+// write one would mislead where only plain words are allowed.
+pub fn ListKind.advice_on(self, take problem: Problem) -> Problem {
+  if self is :names { problem } else { @not_plain }
+}
+
 pub fn Problem.message(self) -> Text {
   match self {
     :stray_hash =>

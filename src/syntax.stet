@@ -1,38 +1,44 @@
-// Splits a phrase file into lines, and each line into a heading and the tokens of its pattern.
+// Reads each line of a phrase file into a heading and tokens, and refuses one that has a slip.
+//
+// A line may have several mistakes, and the user is told of the first that's found. So the order of
+// the checks in each function here decides the message.
 import scan
-import ./problem { BadLine, Problem }
+import ./problem { BadLine, ListKind, Problem }
 import ./syntax/headings { Heading, parse_heading }
 import ./syntax/ranges
 import ./syntax/slips
 import ./syntax/source
-import ./syntax/tokens { Token, parse_tokens }
+import ./syntax/tokens { Token, count_ranges, parse_tokens }
 import ./words
 
 pub data Line { number: Int, heading: Heading, tokens: List<Token> }
 
 // Reads the pattern of a phrase or a part.
-fn parse_pattern_tokens(text: Str, is_part: Bool) -> List<Token> {
+fn tokens_of_pattern(text: Str, is_part: Bool) -> List<Token> {
   tokens = parse_tokens(text)
+  if ranges.has_stray_dots(text, count_ranges(tokens)) { fail Problem.stray_dots }
+
+  // This comes before the colon, since it gives the better advice for `a: priority 2: lights on`.
   if slips.has_misplaced_priority(tokens) { fail Problem.misplaced_priority }
   if slips.has_stray_colon(text) { fail Problem.stray_colon }
   if slips.has_comma_between_alternatives(text, is_part) { fail Problem.comma_between_alternatives }
   tokens
 }
 
-// Some mistakes in a list of names can't be seen once its punctuation has been dropped.
-fn parse_list(text: Str) -> List<Token> {
+// Reads a list of names, nicknames or wake words.
+fn tokens_of_list(text: Str, kind: ListKind) -> List<Token> {
   for entry in text.split('|') {
-    if slips.has_comma_between_names(entry) { fail Problem.comma_between_names }
-    if ranges.has_broken_range(entry) { fail Problem.bad_range }
+    if slips.has_comma_between_names(entry) { fail kind.comma_inside }
+
+    // Its dots are stray too, but this gives the advice on how to write a range.
+    if ranges.has_broken_range(entry) { fail kind.advice_on(:bad_range) }
   }
 
-  parse_tokens(text)
-}
+  tokens = parse_tokens(text) catch problem { fail kind.advice_on(problem) }
+  if ranges.has_stray_dots(text, count_ranges(tokens)) { fail Problem.stray_dots }
 
-// Reads a blank's own list. Unlike a name, a nickname or a wake word may be "7-11".
-fn parse_names(text: Str) -> List<Token> {
-  tokens = parse_list(text)
-  if text.split('|').any(ranges.is_dashed_range) { fail Problem.dashed_range }
+  // Unlike a name, a nickname or a wake word may be "7-11".
+  if kind is :names and text.split('|').any(ranges.is_dashed_range) { fail Problem.dashed_range }
   tokens
 }
 
@@ -42,21 +48,11 @@ fn parse_line(number: Int, text: Str) -> Line {
   var input = scan.new(text)
   heading = parse_heading(edit input)
   tokens = match heading {
-    :phrase(_, _, _) => parse_pattern_tokens(input.rest, is_part: false)
-    :definition(:part(_)) => parse_pattern_tokens(input.rest, is_part: true)
-    :definition(:blank(_)) => parse_names(input.rest)
-    // Advice on how to write a range or a bracket would mislead, since a nickname can have neither.
-    :nicknames(_) => parse_list(input.rest) catch problem {
-      fail if problem is :comma_between_names | :stray_dots {
-        problem
-      } else {
-        Problem.bad_nickname
-      }
-    }
-    :wake_words => parse_list(input.rest) catch problem {
-      if problem is :comma_between_names { fail Problem.comma_between_wake_words }
-      fail if problem is :stray_dots { problem } else { Problem.bad_wake_word }
-    }
+    :phrase(_, _, _) => tokens_of_pattern(input.rest, is_part: false)
+    :definition(:part(_)) => tokens_of_pattern(input.rest, is_part: true)
+    :definition(:blank(_)) => tokens_of_list(input.rest, :names)
+    :nicknames(_) => tokens_of_list(input.rest, :nicknames)
+    :wake_words => tokens_of_list(input.rest, :wake_words)
   }
 
   Line { number, heading, tokens }

@@ -68,9 +68,7 @@ pub fn parse_tokens(text: Str) -> List<Token> {
     }
   }
 
-  if ranges.has_stray_dots(text, tokens.count(token => token is :range(_, _))) {
-    fail Problem.stray_dots
-  }
-
   tokens
 }
+
+pub fn count_ranges(tokens: [Token]) -> Int { tokens.count(token => token is :range(_, _)) }
