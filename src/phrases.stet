@@ -3,7 +3,7 @@ import graph
 import ./pattern {
   Binding, Blank, Filling, Name, Pattern, has_blank, matches, repeats_a_blank, share_a_blank,
 }
-import ./problem { BadLine, Problem }
+import ./problem { BadLine, Problem, on_line }
 import ./symbols { Symbol }
 import ./syntax { Line }
 import ./syntax/tokens { Token }
@@ -225,9 +225,7 @@ fn parse_wake_words(lines: [Line]) -> WakeWords {
   var wake_words = WakeWords()
   for line in lines {
     if line.heading is not :wake_words { continue }
-    add_wake_words(edit wake_words, line.tokens) catch problem {
-      fail BadLine { line: line.number, problem }
-    }
+    on_line(line.number, () => add_wake_words(edit wake_words, line.tokens))
   }
 
   wake_words
@@ -394,16 +392,13 @@ fn parse_definitions(all_lines: [Line]) -> Definitions {
   var definitions: Definitions = Map()
   for symbol in order {
     line = lines[symbol]
-    definitions[symbol] = parse_definition(symbol, line.tokens, definitions) catch problem {
-      fail BadLine { line: line.number, problem }
-    }
+    definitions[symbol] =
+      on_line(line.number, () => parse_definition(symbol, line.tokens, definitions))
 
     // A blank gets its nicknames now, so that the blanks which list it take them too.
     if nicknames.get(symbol) is some(given) and edit definitions[symbol] is :blank(shared) {
       for other in given {
-        shared.edit_value(blank => add_nicknames(edit blank, other)) catch problem {
-          fail BadLine { line: other.number, problem }
-        }
+        on_line(other.number, () => shared.edit_value(blank => add_nicknames(edit blank, other)))
       }
     }
   }
@@ -453,10 +448,7 @@ pub fn parse(file: Str) -> List<Phrase> {
     invariant are_in_order(book)
       and every phrase in book { done > 0 and phrase.line <= lines[done - 1].number }
 
-    parsed = parse_phrase(line, definitions, wake_words) catch problem {
-      fail BadLine { line: line.number, problem }
-    }
-
+    parsed = on_line(line.number, () => parse_phrase(line, definitions, wake_words))
     if parsed is some(phrase) { book.push(phrase) }
   }
 

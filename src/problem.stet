@@ -2,6 +2,11 @@
 
 pub data BadLine { line: Int, problem: Problem }
 
+// Does some work on one line, and gives that line's number to any problem that comes of it.
+pub fn on_line<T>(line: Int, work: fn() -> T fails Problem) -> T fails BadLine {
+  work() catch problem { fail BadLine { line, problem } }
+}
+
 pub type Problem =
   | stray_hash
   | bad_heading

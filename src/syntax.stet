@@ -3,7 +3,7 @@
 // A line may have several mistakes, and the user is told of the first that's found. So the order of
 // the checks in each function here decides the message.
 import scan
-import ./problem { BadLine, ListKind, Problem }
+import ./problem { ListKind, Problem, on_line }
 import ./syntax/headings { Heading, parse_heading }
 import ./syntax/ranges
 import ./syntax/slips
@@ -71,9 +71,8 @@ pub fn parse_lines(file: Str) -> List<Line> {
   for index, line in source.split_lines(visible) {
     text = source.without_comment(line)
     if text.is_empty() { continue }
-    lines.push(parse_line(index + 1, text) catch problem {
-      fail BadLine { line: index + 1, problem }
-    })
+    number = index + 1
+    lines.push(on_line(number, () => parse_line(number, text)))
   }
 
   lines
