@@ -1,14 +1,13 @@
 // Reads a phrase file into the phrases that it teaches.
 import graph
-import ./pattern {
-  Binding, Blank, Filling, Name, Pattern, has_blank, matches, repeats_a_blank, share_a_blank,
-}
+import ./lists { add_nicknames, are_wake_words_of, check_listed, parse_blank, parse_wake_words }
+import ./pattern { Binding, Filling, Pattern, has_blank, matches, repeats_a_blank }
+import ./pattern_parser { blank_labels, parse_pattern }
 import ./problem { BadLine, Problem, on_line }
-import ./symbols { Symbol }
+import ./symbols { Definitions, Symbol, look_up_blank }
 import ./syntax { Line }
 import ./syntax/tokens { Token }
 import ./wake { WakeWords }
-import ./words { Word }
 
 part proofs/phrases
 
@@ -44,124 +43,6 @@ pub spec fn are_in_order(book: [Phrase]) -> Bool {
   }
 }
 
-// What each symbol stands for, with the symbols that it uses written out.
-type Definitions = Map<Symbol, Pattern>
-
-fn look_up(definitions: Definitions, symbol: Symbol) -> read Pattern {
-  definitions.get(symbol) else fail Problem.undefined(symbol.spelling())
-}
-
-fn look_up_blank(definitions: Definitions, label: Text) -> Frozen<Blank> {
-  :blank(blank) = look_up(definitions, :blank(label)) else panic("a blank is defined as one")
-  copy blank
-}
-
-type Parser { definitions: read Definitions, tokens: [Token], at: Size = 0 }
-
-fn Parser.eat(edit self, mark: Char) -> Bool {
-  is_next = @tokens.get(@at) is some(:mark(next)) and next == mark
-  if is_next { @at += 1 }
-  is_next
-}
-
-// Reads what's in a pair of brackets, whose opening one has been read.
-fn Parser.group(edit self, closer: Char) -> Pattern {
-  inside = @alternatives()
-  if not @eat(closer) { fail Problem.missing(closer) }
-  inside
-}
-
-// Returns none at the end of an alternative.
-fn Parser.item(edit self) -> Pattern? {
-  if @eat('(') { return @group(')') }
-  if @eat('[') { return :choice([@group(']'), :sequence([])]) }
-
-  item: Pattern = match try @tokens.get(@at) {
-    :word(word) => :word(word)
-    :symbol(symbol) => look_up(@definitions, symbol)
-    :range(_, _) => fail Problem.misplaced_range
-    :mark(_) => return none
-  }
-
-  @at += 1
-  item
-}
-
-fn Parser.sequence(edit self) -> Pattern {
-  var parts = List<Pattern>()
-  while @item() is some(part) { parts.push(part) }
-  if parts.is_empty() { fail Problem.no_words }
-  if parts.size == 1 { parts.remove(0) } else { :sequence(parts) }
-}
-
-fn Parser.alternatives(edit self) -> Pattern {
-  var options: List<Pattern> = [@sequence()]
-  while @eat('|') { options.push(@sequence()) }
-  if options.size == 1 { options.remove(0) } else { :choice(options) }
-}
-
-fn parse_pattern(tokens: [Token], definitions: Definitions) -> Pattern {
-  var parser = Parser { definitions, tokens }
-  whole = parser.alternatives()
-  if tokens.get(parser.at) is some(:mark(mark)) { fail Problem.unexpected(mark) }
-  whole
-}
-
-// Fails if one sentence could fill a blank twice, since an action gets one name for each blank.
-fn blank_labels(whole: Pattern) -> Set<Text> {
-  claim fails == repeats_a_blank(whole)
-  claim if succeeds {
-    every label: Text { result.has(label) == has_blank(whole, label) }
-  }
-
-  var labels = Set<Text>()
-  match whole {
-    :word(_) => {}
-    :blank(blank) => labels.add(blank.label)
-    :choice(options) => for option in options { labels.add_all(blank_labels(option)) }
-    :sequence(parts) => for done, part in parts {
-      invariant every label: Text {
-        labels.has(label) == any i in 0..done { has_blank(parts[i], label) }
-      }
-
-      invariant every j in 0..done {
-        not repeats_a_blank(parts[j]) and every i in 0..j { not share_a_blank(parts[i], parts[j]) }
-      }
-
-      added = blank_labels(part)
-      for label in added {
-        if labels.has(label) { fail Problem.filled_twice(label) }
-      }
-
-      labels.add_all(added)
-    }
-  }
-
-  labels
-}
-
-// Returns none if there's anything but words.
-fn plain_words(entry: [Token]) -> Name? {
-  claim if result is some(said) { is_written_as(said, entry) }
-
-  found = entry.filter_map(token => if token is :word(word) { copy word } else { none })
-  if found.size == entry.size { found } else { none }
-}
-
-fn parse_blank(label: Text, tokens: [Token], definitions: Definitions) -> Blank {
-  var blank = Blank(label)
-  for entry in tokens.split_where(token => token == :mark('|')) {
-    match entry {
-      [] => fail Problem.no_words
-      [:range(low, high)] => for number in low..=high { blank.add_name(["{number}"]) }
-      [:symbol(:blank(other))] => blank.include(look_up_blank(definitions, other))
-      else => blank.add_name(plain_words(entry) else fail Problem.bad_name)
-    }
-  }
-
-  blank
-}
-
 fn parse_definition(symbol: Symbol, tokens: [Token], definitions: Definitions) -> Pattern {
   match symbol {
     :part(_) => {
@@ -171,64 +52,6 @@ fn parse_definition(symbol: Symbol, tokens: [Token], definitions: Definitions) -
     }
     :blank(label) => :blank(Frozen.of(parse_blank(label, tokens, definitions)))
   }
-}
-
-fn check_listed(blank: Blank, name: Name) {
-  claim succeeds == blank.names.has(name)
-
-  if not blank.names.has(name) { fail Problem.not_listed(blank.label, name.join(" ")) }
-}
-
-fn add_nicknames(edit blank: Blank, line: Line) {
-  :nicknames(binding) = line.heading else panic("the line gives nicknames")
-  check_listed(blank, binding.name)
-  for entry in line.tokens.split_where(token => token == :mark('|')) {
-    if entry.is_empty() { fail Problem.empty_nickname }
-    blank.add_nickname(plain_words(entry) else fail Problem.bad_nickname, binding.name)
-  }
-}
-
-spec fn is_written_as(said: [Word], entry: [Token]) -> Bool {
-  entry.size == said.size and every i, token in entry { token is :word(word) and word == said[i] }
-}
-
-// Are these words all that stands between two bars, or at one end of the list?
-spec fn is_entry(said: [Word], tokens: [Token]) -> Bool {
-  any entry in tokens.split_where(token => token == :mark('|')) { is_written_as(said, entry) }
-}
-
-// Are these just the wake words that the lines list?
-pub spec fn are_wake_words_of(lines: [Line], wake_words: WakeWords) -> Bool {
-  every said: List<Word> {
-    wake_words.listed.has(said)
-      == any line in lines { line.heading is :wake_words and is_entry(said, line.tokens) }
-  }
-}
-
-fn add_wake_words(edit wake_words: WakeWords, tokens: [Token]) {
-  claim if succeeds {
-    every said: List<Word> {
-      wake_words.listed.has(said) == ((old wake_words).listed.has(said) or is_entry(said, tokens))
-    }
-  }
-
-  for entry in tokens.split_where(token => token == :mark('|')) {
-    said = plain_words(entry) else fail Problem.bad_wake_word
-    if said.is_empty() { fail Problem.empty_wake_word }
-    wake_words.add(said)
-  }
-}
-
-fn parse_wake_words(lines: [Line]) -> WakeWords {
-  claim if succeeds { are_wake_words_of(lines, result) }
-
-  var wake_words = WakeWords()
-  for line in lines {
-    if line.heading is not :wake_words { continue }
-    on_line(line.number, () => add_wake_words(edit wake_words, line.tokens))
-  }
-
-  wake_words
 }
 
 // Is the blank defined, with this name on its list?

@@ -1,0 +1,88 @@
+// Reads the three kinds of list: a blank's names, a name's nicknames, and the wake words.
+import ./pattern { Blank, Name }
+import ./problem { Problem, on_line }
+import ./symbols { Definitions, look_up_blank }
+import ./syntax { Line }
+import ./syntax/tokens { Token }
+import ./wake { WakeWords }
+import ./words { Word }
+
+spec fn is_written_as(said: [Word], entry: [Token]) -> Bool {
+  entry.size == said.size and every i, token in entry { token is :word(word) and word == said[i] }
+}
+
+// Are these words all that stands between two bars, or at one end of the list?
+spec fn is_entry(said: [Word], tokens: [Token]) -> Bool {
+  any entry in tokens.split_where(token => token == :mark('|')) { is_written_as(said, entry) }
+}
+
+// Returns none if there's anything but words.
+fn plain_words(entry: [Token]) -> Name? {
+  claim if result is some(said) { is_written_as(said, entry) }
+
+  found = entry.filter_map(token => if token is :word(word) { copy word } else { none })
+  if found.size == entry.size { found } else { none }
+}
+
+pub fn parse_blank(label: Text, tokens: [Token], definitions: Definitions) -> Blank {
+  var blank = Blank(label)
+  for entry in tokens.split_where(token => token == :mark('|')) {
+    match entry {
+      [] => fail Problem.no_words
+      [:range(low, high)] => for number in low..=high { blank.add_name(["{number}"]) }
+      [:symbol(:blank(other))] => blank.include(look_up_blank(definitions, other))
+      else => blank.add_name(plain_words(entry) else fail Problem.bad_name)
+    }
+  }
+
+  blank
+}
+
+pub fn check_listed(blank: Blank, name: Name) {
+  claim succeeds == blank.names.has(name)
+
+  if not blank.names.has(name) { fail Problem.not_listed(blank.label, name.join(" ")) }
+}
+
+pub fn add_nicknames(edit blank: Blank, line: Line) {
+  :nicknames(binding) = line.heading else panic("the line gives nicknames")
+  check_listed(blank, binding.name)
+  for entry in line.tokens.split_where(token => token == :mark('|')) {
+    if entry.is_empty() { fail Problem.empty_nickname }
+    blank.add_nickname(plain_words(entry) else fail Problem.bad_nickname, binding.name)
+  }
+}
+
+// Are these just the wake words that the lines list?
+pub spec fn are_wake_words_of(lines: [Line], wake_words: WakeWords) -> Bool {
+  every said: List<Word> {
+    wake_words.listed.has(said)
+      == any line in lines { line.heading is :wake_words and is_entry(said, line.tokens) }
+  }
+}
+
+fn add_wake_words(edit wake_words: WakeWords, tokens: [Token]) {
+  claim if succeeds {
+    every said: List<Word> {
+      wake_words.listed.has(said) == ((old wake_words).listed.has(said) or is_entry(said, tokens))
+    }
+  }
+
+  for entry in tokens.split_where(token => token == :mark('|')) {
+    said = plain_words(entry) else fail Problem.bad_wake_word
+    if said.is_empty() { fail Problem.empty_wake_word }
+    wake_words.add(said)
+  }
+}
+
+pub fn parse_wake_words(lines: [Line]) -> WakeWords {
+  claim if succeeds { are_wake_words_of(lines, result) }
+
+  var wake_words = WakeWords()
+  for line in lines {
+    if line.heading is not :wake_words { continue }
+    on_line(line.number, () => add_wake_words(edit wake_words, line.tokens))
+  }
+
+  wake_words
+}
