@@ -1,6 +1,7 @@
 import random
 import unicode
 import ./model
+import ./problem { BadLine }
 import ./words
 
 // Does the file's first phrase match the sentence?

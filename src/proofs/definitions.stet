@@ -1,5 +1,5 @@
 // Why a file that has a loop is rejected: its symbols can't each come after those that they use.
-part of phrases
+part of definitions
 
 spec fn has_each_definition(defining: Map<Symbol, Line>, lines: [Line]) -> Bool {
   every line in lines {
