@@ -1,7 +1,7 @@
 // Reads the lines that define parts and blanks, each after those that it uses.
 import graph
 import ./lists { add_nicknames, parse_blank }
-import ./pattern { Pattern }
+import ./pattern { Name, Pattern }
 import ./pattern_parser { blank_labels, parse_pattern }
 import ./problem { BadLine, Problem, on_line }
 import ./symbols { Definitions, Symbol }
@@ -94,9 +94,12 @@ fn in_order_of_use(lines: Map<Symbol, Line>) -> List<Symbol> {
   symbols
 }
 
+// A line such as `{room = living room} = lounge | front room`.
+data NicknameLine { number: Int, name: read Name, tokens: [Token] }
+
 // Gathers each blank's lines of nicknames.
-fn nickname_lines(lines: [Line], defining: Map<Symbol, Line>) -> Map<Symbol, List<Line>> {
-  var found = Map<Symbol, List<Line>>()
+fn nickname_lines(lines: [Line], defining: Map<Symbol, Line>) -> Map<Symbol, List<NicknameLine>> {
+  var found = Map<Symbol, List<NicknameLine>>()
   for line in lines {
     :nicknames(binding) = line.heading else continue
     symbol = Symbol.blank(binding.label)
@@ -104,7 +107,8 @@ fn nickname_lines(lines: [Line], defining: Map<Symbol, Line>) -> Map<Symbol, Lis
       fail BadLine { line: line.number, problem: :undefined(symbol.spelling()) }
     }
 
-    found.get_or_insert(symbol, []).push(line)
+    given = NicknameLine { number: line.number, name: binding.name, tokens: line.tokens }
+    found.get_or_insert(symbol, []).push(given)
   }
 
   found
@@ -138,7 +142,9 @@ pub fn parse_definitions(all_lines: [Line]) -> Definitions {
     // A blank gets its nicknames now, so that the blanks which list it take them too.
     if nicknames.get(symbol) is some(given) and edit definitions[symbol] is :blank(shared) {
       for other in given {
-        on_line(other.number, () => shared.edit_value(blank => add_nicknames(edit blank, other)))
+        on_line(other.number, () => {
+          shared.edit_value(blank => add_nicknames(edit blank, other.name, other.tokens))
+        })
       }
     }
   }

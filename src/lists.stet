@@ -1,6 +1,6 @@
 // Reads the three kinds of list: a blank's names, a name's nicknames, and the wake words.
 import ./pattern { Blank, Name }
-import ./problem { Problem, on_line }
+import ./problem { ListKind, Problem, on_line }
 import ./symbols { Definitions, look_up_blank }
 import ./syntax { Line }
 import ./syntax/tokens { Token }
@@ -12,26 +12,30 @@ spec fn is_written_as(said: [Word], entry: [Token]) -> Bool {
 }
 
 // Are these words all that stands between two bars, or at one end of the list?
+// It splits the list itself, so that the claims would catch a slip in `entries`.
 spec fn is_entry(said: [Word], tokens: [Token]) -> Bool {
   any entry in tokens.split_where(token => token == :mark('|')) { is_written_as(said, entry) }
 }
 
-// Returns none if there's anything but words.
-fn plain_words(entry: [Token]) -> Name? {
-  claim if result is some(said) { is_written_as(said, entry) }
+fn entries(tokens: [Token]) -> List<[Token]> { tokens.split_where(token => token == :mark('|')) }
 
-  found = entry.filter_map(token => if token is :word(word) { copy word } else { none })
-  if found.size == entry.size { found } else { none }
+// Fails unless the entry is one or more words, and nothing else.
+fn plain_words(entry: [Token], kind: ListKind) -> List<Word> {
+  claim if succeeds { is_written_as(result, entry) and not result.is_empty() }
+
+  if entry.is_empty() { fail kind.empty }
+  said = entry.filter_map(token => if token is :word(word) { copy word } else { none })
+  if said.size != entry.size { fail kind.not_plain }
+  said
 }
 
 pub fn parse_blank(label: Text, tokens: [Token], definitions: Definitions) -> Blank {
   var blank = Blank(label)
-  for entry in tokens.split_where(token => token == :mark('|')) {
+  for entry in entries(tokens) {
     match entry {
-      [] => fail Problem.no_words
       [:range(low, high)] => for number in low..=high { blank.add_name(["{number}"]) }
       [:symbol(:blank(other))] => blank.include(look_up_blank(definitions, other))
-      else => blank.add_name(plain_words(entry) else fail Problem.bad_name)
+      else => blank.add_name(plain_words(entry, :names))
     }
   }
 
@@ -44,13 +48,9 @@ pub fn check_listed(blank: Blank, name: Name) {
   if not blank.names.has(name) { fail Problem.not_listed(blank.label, name.join(" ")) }
 }
 
-pub fn add_nicknames(edit blank: Blank, line: Line) {
-  :nicknames(binding) = line.heading else panic("the line gives nicknames")
-  check_listed(blank, binding.name)
-  for entry in line.tokens.split_where(token => token == :mark('|')) {
-    if entry.is_empty() { fail Problem.empty_nickname }
-    blank.add_nickname(plain_words(entry) else fail Problem.bad_nickname, binding.name)
-  }
+pub fn add_nicknames(edit blank: Blank, name: Name, tokens: [Token]) {
+  check_listed(blank, name)
+  for entry in entries(tokens) { blank.add_nickname(plain_words(entry, :nicknames), name) }
 }
 
 // Are these just the wake words that the lines list?
@@ -68,11 +68,7 @@ fn add_wake_words(edit wake_words: WakeWords, tokens: [Token]) {
     }
   }
 
-  for entry in tokens.split_where(token => token == :mark('|')) {
-    said = plain_words(entry) else fail Problem.bad_wake_word
-    if said.is_empty() { fail Problem.empty_wake_word }
-    wake_words.add(said)
-  }
+  for entry in entries(tokens) { wake_words.add(plain_words(entry, :wake_words)) }
 }
 
 pub fn parse_wake_words(lines: [Line]) -> WakeWords {

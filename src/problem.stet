@@ -42,10 +42,10 @@ pub type Problem =
   | comma_between_wake_words
 
 // The three kinds of list are read alike, but each has its own words for a bad entry.
-pub table ListKind | comma_inside: Problem     | not_plain: Problem {
-  names            | :comma_between_names      | :bad_name
-  nicknames        | :comma_between_names      | :bad_nickname
-  wake_words       | :comma_between_wake_words | :bad_wake_word
+pub table ListKind | comma_inside: Problem     | empty: Problem   | not_plain: Problem {
+  names            | :comma_between_names      | :no_words        | :bad_name
+  nicknames        | :comma_between_names      | :empty_nickname  | :bad_nickname
+  wake_words       | :comma_between_wake_words | :empty_wake_word | :bad_wake_word
 }
 
 // Returns what to say of a mistyped range, bracket or label in this kind of list. Advice on how to
