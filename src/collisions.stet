@@ -137,11 +137,11 @@ fn compile(book: [Phrase]) -> Compiled {
 
 fn label_numbers(edit graph: WordGraph, phrase: Phrase) -> List<Int> {
   claim graph.includes(old graph)
-  claim every label in phrase.blank_labels {
+  claim every label in phrase.labels {
     graph.labels.get(label) is some(number) and result.has(number)
   }
 
-  phrase.blank_labels.map(label => graph.label_number(label))
+  phrase.labels.map(label => graph.label_number(label))
 }
 
 fn question_for(book: [Phrase], compiled: Compiled, pair: Pair) -> Question {

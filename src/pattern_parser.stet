@@ -56,7 +56,7 @@ pub fn parse_pattern(tokens: [Token], definitions: Definitions) -> Pattern {
 }
 
 // Fails if one sentence could fill a blank twice, since an action gets one name for each blank.
-pub fn blank_labels(whole: Pattern) -> Set<Text> {
+pub fn pattern_labels(whole: Pattern) -> Set<Text> {
   claim fails == repeats_a_blank(whole)
   claim if succeeds {
     every label: Text { result.has(label) == has_blank(whole, label) }
@@ -66,7 +66,7 @@ pub fn blank_labels(whole: Pattern) -> Set<Text> {
   match whole {
     :word(_) => {}
     :blank(blank) => labels.add(blank.label)
-    :choice(options) => for option in options { labels.add_all(blank_labels(option)) }
+    :choice(options) => for option in options { labels.add_all(pattern_labels(option)) }
     :sequence(parts) => for done, part in parts {
       invariant every label: Text {
         labels.has(label) == any i in 0..done { has_blank(parts[i], label) }
@@ -76,7 +76,7 @@ pub fn blank_labels(whole: Pattern) -> Set<Text> {
         not repeats_a_blank(parts[j]) and every i in 0..j { not share_a_blank(parts[i], parts[j]) }
       }
 
-      added = blank_labels(part)
+      added = pattern_labels(part)
       for label in added {
         if labels.has(label) { fail Problem.filled_twice(label) }
       }

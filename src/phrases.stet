@@ -2,7 +2,7 @@
 import ./definitions { has_a_loop, parse_definitions }
 import ./lists { are_wake_words_of, check_listed, parse_wake_words }
 import ./pattern { Binding, Filling, Pattern, has_blank, matches, repeats_a_blank }
-import ./pattern_parser { blank_labels, parse_pattern }
+import ./pattern_parser { parse_pattern, pattern_labels }
 import ./problem { Problem, on_line }
 import ./symbols { Definitions, look_up_blank }
 import ./syntax { Line }
@@ -14,12 +14,12 @@ pub type Phrase {
   pub readonly presets: List<Binding>,
   pub readonly priority: Int,
   pub readonly pattern: Pattern,
-  pub readonly blank_labels: List<Text>,
+  pub readonly labels: List<Text>,  // of the blanks in its pattern, and of those that it presets
   pub readonly wake_words: Frozen<WakeWords>,  // the file's, which all its phrases share
 }
   // The search for collisions watches just these labels, and takes each to be filled at most once.
   claim every label: Text {
-    @blank_labels.has(label)
+    @labels.has(label)
       == (has_blank(@pattern, label) or any preset in @presets { preset.label == label })
   }
   claim not repeats_a_blank(@pattern) and not presets_a_blank_twice(@presets)
@@ -78,16 +78,8 @@ fn parse_phrase(line: Line, definitions: Definitions, wake_words: Frozen<WakeWor
   :phrase(action, presets, priority) = line.heading else return none
   whole = parse_pattern(line.tokens, definitions)
   if not whole.ways_to_match([]).is_empty() { fail Problem.all_optional }
-  labels = blank_labels(whole).union(preset_labels(presets, definitions)).into_list()
-  Phrase {
-    line: line.number,
-    action,
-    presets,
-    priority,
-    pattern: whole,
-    blank_labels: labels,
-    wake_words,
-  }
+  labels = pattern_labels(whole).union(preset_labels(presets, definitions)).into_list()
+  Phrase { line: line.number, action, presets, priority, pattern: whole, labels, wake_words }
 }
 
 pub spec fn has_phrase_of(book: [Phrase], line: Line) -> Bool {

@@ -90,7 +90,7 @@ test "a label has letters of any script, digits, _ and -, in any case" {
   label = each("Night-Light_2", "ÉTEINS", "बत्ती")
   file = "{label} PRIORITY 3: < {label} > \{{label}}\n<{label}> = go\n\{ {label} } = up"
   [phrase] = parse(file) else panic("the file has one phrase")
-  expect [phrase.action] == words.split(label) and phrase.blank_labels == words.split(label)
+  expect [phrase.action] == words.split(label) and phrase.labels == words.split(label)
   expect phrase.priority == 3 and accepts(file, "go up")
 }
 

@@ -3,7 +3,7 @@ part of collisions
 
 spec fn has_phrase(graph: WordGraph, phrase: Phrase, start: NodeId, labels: [Int]) -> Bool {
   graph.compiles_requests(phrase.wake_words, phrase.pattern, start)
-    and every label in phrase.blank_labels {
+    and every label in phrase.labels {
       graph.labels.get(label) is some(number) and labels.has(number)
     }
 }
@@ -68,7 +68,7 @@ proof fn next_binding_is_what_is_given(
   }
 
   claim if next_binding(reading.fillings, 0, phrase.presets, label) is not none {
-    phrase.blank_labels.has(label)
+    phrase.labels.has(label)
   }
 
   pattern.blanks_are_filled_once(phrase.pattern, sentence[reading.passed_over..], reading.fillings)

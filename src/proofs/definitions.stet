@@ -1,24 +1,24 @@
 // Why a file that has a loop is rejected: its symbols can't each come after those that they use.
 part of definitions
 
-spec fn has_each_definition(defining: Map<Symbol, Line>, lines: [Line]) -> Bool {
+spec fn has_each_definition(defining: DefiningLines, lines: [Line]) -> Bool {
   every line in lines {
     if line.heading is :definition(symbol) { defining.get(symbol) == line }
   }
 }
 
 // Are all the symbols there, each after those that it uses?
-spec fn is_order_of_use(lines: Map<Symbol, Line>, order: [Symbol]) -> Bool {
-  every symbol, _ in lines { order.has(symbol) } and every i, symbol in order {
-    every used, _ in lines {
-      if lines.get(symbol) is some(line) and line.tokens.has(:symbol(used)) {
+spec fn is_order_of_use(defining: DefiningLines, order: [Symbol]) -> Bool {
+  every symbol, _ in defining { order.has(symbol) } and every i, symbol in order {
+    every used, _ in defining {
+      if defining.get(symbol) is some(line) and line.tokens.has(:symbol(used)) {
         any j in 0..i { order[j] == used }
       }
     }
   }
 }
 
-proof fn an_order_rules_out_loops(lines: [Line], defining: Map<Symbol, Line>, order: [Symbol]) {
+proof fn an_order_rules_out_loops(lines: [Line], defining: DefiningLines, order: [Symbol]) {
   require has_each_definition(defining, lines), is_order_of_use(defining, order)
   claim not has_a_loop(lines)
 
@@ -32,7 +32,7 @@ proof fn an_order_rules_out_loops(lines: [Line], defining: Map<Symbol, Line>, or
 // The first of a loop's symbols to come in the order would have to come after the next in the loop.
 proof fn no_loop_among_first(
   lines: [Line],
-  defining: Map<Symbol, Line>,
+  defining: DefiningLines,
   order: [Symbol],
   chain: [Symbol],
   count: Int,
