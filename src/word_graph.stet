@@ -73,22 +73,22 @@ fn WordGraph.name_number(edit self, name: Name) -> Int {
 // Names that begin alike share nodes, so comparing two blanks doesn't try each pair of names.
 type SharedNodes = Map<(NodeId, Word), NodeId>
 
-// Adds a path for all but the last word of a name or a nickname, and returns where it ends.
-fn WordGraph.connect_start_of_name(
+// Adds a path for all but the last of these words, and returns where it ends.
+fn WordGraph.connect_leading_words(
   edit self,
-  name: Name,
+  said: List<Word>,
   from: NodeId,
   edit node_after: SharedNodes,
 ) -> NodeId {
   proved require from < @nodes.size and @has_edges_of(node_after)
   claim @includes(old self) and @has_edges_of(node_after)
-  claim name.size > 0 and @spells_words(name, name.size - 1, from, result)
-  claim @follows_words(name, name.size - 1, from, result)
+  claim said.size > 0 and @spells_words(said, said.size - 1, from, result)
+  claim @follows_words(said, said.size - 1, from, result)
 
   var at = from
-  for done, word in name[..name.size - 1] {
+  for done, word in said[..said.size - 1] {
     invariant @includes(old self) and @has_edges_of(node_after)
-    invariant @spells_words(name, done, from, at) and @follows_words(name, done, from, at)
+    invariant @spells_words(said, done, from, at) and @follows_words(said, done, from, at)
 
     spec before = self
     spec previous = at
@@ -99,10 +99,30 @@ fn WordGraph.connect_start_of_name(
       node
     })
 
-    proof words_stay_spelled(before, self, name, done, from, previous)
+    proof words_stay_spelled(before, self, said, done, from, previous)
   }
 
   at
+}
+
+// Adds a path that says a name, a nickname or a wake word, and ends with the edge `last`.
+fn WordGraph.connect_words(
+  edit self,
+  said: List<Word>,
+  from: NodeId,
+  last: Edge,
+  edit node_after: SharedNodes,
+) {
+  proved require @may_join_words(said, from, last.to) and @has_edges_of(node_after)
+  claim @includes(old self) and @has_edges_of(node_after)
+  claim @has_path(said, from, last) and @keeps_paths_of(old self, from)
+
+  at = @connect_leading_words(said, from, edit node_after)
+  spec started = self
+  proof last_word_may_join(self, said, from, at, last.to)
+  @add_edge(at, said[said.size - 1], last)
+  proof words_stay_spelled(started, self, said, said.size - 1, from, at)
+  proof paths_stay(old self, self, from)
 }
 
 // Adds a path that says these words, and fills the blank with this name.
@@ -119,16 +139,11 @@ fn WordGraph.connect_name(
   proved require @has_edges_of(node_after) and @labels.has(blank.label)
   claim @includes(old self) and @has_edges_of(node_after)
   claim @spells_name(blank.label, said, name, from, to)
-  claim @keeps_names_of(old self, blank.label, from, to)
+  claim @keeps_paths_of(old self, from)
 
-  spec before = self
-  at = @connect_start_of_name(said, from, edit node_after)
-  spec started = self
   fill = Fill { label: @labels[blank.label], name: @name_number(name) }
-  proof last_word_may_join(self, blank, said, name, from, at, to)
-  @add_edge(at, said[said.size - 1], Edge { to, fill })
-  proof words_stay_spelled(started, self, said, said.size - 1, from, at)
-  proof names_stay_spelled(before, self, blank.label, from, to)
+  @connect_words(said, from, Edge { to, fill }, edit node_after)
+  proof paths_stay(old self, self, from)
 }
 
 fn WordGraph.connect_names(
@@ -153,7 +168,7 @@ fn WordGraph.connect_names(
 
   spec named = self
   for said, names in blank.nicknames {
-    invariant @keeps_names_of(named, blank.label, from, to)
+    invariant @includes(named) and @keeps_paths_of(named, from)
     invariant every other, others in blank.nicknames {
       _rest.has(other) or every name in others { @spells_name(blank.label, other, name, from, to) }
     }
@@ -295,7 +310,7 @@ pub spec fn WordGraph.wakes(self, wake_words: Frozen<WakeWords>, from: NodeId, t
   if wake_words.listed.is_empty() { return from == to }
   @has_skip(from, to)
     and @is_woken(wake_words, from, to)
-    and every said in wake_words.listed { @spells_words(said, said.size, from, to) }
+    and every said in wake_words.listed { @has_path(said, from, Edge { to }) }
 }
 
 // Do the paths from this node say just the pattern's sentences, each after one wake word or none?
@@ -326,16 +341,10 @@ pub fn WordGraph.add_wake_words(edit self, wake_words: Frozen<WakeWords>, to: No
 
     // Each wake word so far still has its path, though later ones share its nodes.
     invariant every other in wake_words.listed {
-      _rest.has(other) or @spells_words(other, other.size, from, to)
+      _rest.has(other) or @has_path(other, from, Edge { to })
     }
 
-    spec before = self
-    at = @connect_start_of_name(said, from, edit node_after)
-    spec started = self
-    proof last_wake_word_may_join(self, wake_words, said, from, at, to)
-    @add_edge(at, said[said.size - 1], Edge { to })
-    proof words_stay_spelled(started, self, said, said.size - 1, from, at)
-    proof whole_words_stay_spelled(before, self, from, to)
+    @connect_words(said, from, Edge { to }, edit node_after)
   }
 
   from

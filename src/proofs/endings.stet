@@ -81,6 +81,21 @@ spec fn WordGraph.may_skip(self, from: NodeId, to: NodeId) -> Bool {
   @may_join(:sequence([]), from, to)
 }
 
+// Would a path for just these words between these nodes keep to their endings?
+spec fn WordGraph.may_join_words(self, said: List<Word>, from: NodeId, to: NodeId) -> Bool {
+  from < @endings.size and to < @endings.size and every sentence: List<Word> {
+    every first: Size {
+      every last: Size {
+        if first < last <= sentence.size
+            and sentence[first..last] == said
+            and @may_end(to, sentence, last) {
+          @may_end(from, sentence, first)
+        }
+      }
+    }
+  }
+}
+
 spec fn WordGraph.keeps_to_endings(self) -> Bool {
   every from: NodeId {
     every word: Word {
@@ -96,16 +111,22 @@ spec fn WordGraph.keeps_to_endings(self) -> Bool {
     }
 }
 
-// Is an ending allowed at `to`, unless the name's first words make it one that `from` rules out?
-spec fn WordGraph.follows_words(self, name: Name, count: Int, from: NodeId, to: NodeId) -> Bool {
+// Is an ending allowed at `to`, unless the first words said make it one that `from` rules out?
+spec fn WordGraph.follows_words(
+  self,
+  said: List<Word>,
+  count: Int,
+  from: NodeId,
+  to: NodeId,
+) -> Bool {
   from < @endings.size
     and to < @endings.size
-    and 0 <= count <= name.size
+    and 0 <= count <= said.size
     and every sentence: List<Word> {
       every last: Size {
         @may_end(to, sentence, last)
           or (count <= last
-            and (every i in 0..count { sentence.get(last - count + i) == name[i] })
+            and (every i in 0..count { sentence.get(last - count + i) == said[i] })
             and not @may_end(from, sentence, last - count))
       }
     }
@@ -130,14 +151,12 @@ spec fn WordGraph.follows_parts(
 
 proof fn last_word_may_join(
   graph: WordGraph,
-  blank: Frozen<Blank>,
   said: List<Word>,
-  name: Name,
   from: NodeId,
   at: NodeId,
   to: NodeId,
 ) {
-  require graph.may_join(:blank(blank), from, to), blank.takes(said, name), said.size > 0
+  require graph.may_join_words(said, from, to), said.size > 0
   require graph.follows_words(said, said.size - 1, from, at)
   claim graph.may_join(:word(said[said.size - 1]), at, to)
 }

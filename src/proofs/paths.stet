@@ -72,10 +72,32 @@ spec fn WordGraph.spells_in_turn(
   }
 }
 
-spec fn WordGraph.spells_words(self, name: Name, count: Int, from: NodeId, to: NodeId) -> Bool {
-  if not 0 < count <= name.size { return from == to }
+spec fn WordGraph.spells_words(
+  self,
+  said: List<Word>,
+  count: Int,
+  from: NodeId,
+  to: NodeId,
+) -> Bool {
+  if not 0 < count <= said.size { return from == to }
   any middle: NodeId {
-    @spells_words(name, count - 1, from, middle) and @has_edge(middle, name[count - 1], Edge { to })
+    @spells_words(said, count - 1, from, middle) and @has_edge(middle, said[count - 1], Edge { to })
+  }
+}
+
+// Does a path from the node say these words, and end with the edge `last`?
+spec fn WordGraph.has_path(self, said: List<Word>, from: NodeId, last: Edge) -> Bool {
+  said.size > 0 and any middle: NodeId {
+    @spells_words(said, said.size - 1, from, middle)
+      and @has_edge(middle, said[said.size - 1], last)
+  }
+}
+
+spec fn WordGraph.keeps_paths_of(self, earlier: WordGraph, from: NodeId) -> Bool {
+  every said: List<Word> {
+    every last: Edge {
+      if earlier.has_path(said, from, last) { @has_path(said, from, last) }
+    }
   }
 }
 
@@ -87,73 +109,44 @@ spec fn WordGraph.spells_name(
   from: NodeId,
   to: NodeId,
 ) -> Bool {
-  said.size > 0
-    and @labels.get(label) is some(label_number)
+  @labels.get(label) is some(label_number)
     and @names.get(name) is some(name_number)
-    and any middle: NodeId {
-      @spells_words(said, said.size - 1, from, middle)
-        and @has_edge(middle, said[said.size - 1], Edge {
-          to,
-          fill: Fill { label: label_number, name: name_number },
-        })
-    }
-}
-
-spec fn WordGraph.keeps_names_of(
-  self,
-  earlier: WordGraph,
-  label: Text,
-  from: NodeId,
-  to: NodeId,
-) -> Bool {
-  every said: List<Word> {
-    every name: Name {
-      if earlier.spells_name(label, said, name, from, to) {
-        @spells_name(label, said, name, from, to)
-      }
-    }
-  }
+    and @has_path(said, from, Edge { to, fill: Fill { label: label_number, name: name_number } })
 }
 
 proof fn words_stay_spelled(
   earlier: WordGraph,
   later: WordGraph,
-  name: Name,
+  said: List<Word>,
   count: Int,
   from: NodeId,
   to: NodeId,
 ) {
-  require later.includes(earlier), earlier.spells_words(name, count, from, to)
-  claim later.spells_words(name, count, from, to)
+  require later.includes(earlier), earlier.spells_words(said, count, from, to)
+  claim later.spells_words(said, count, from, to)
 
-  if not 0 < count <= name.size { return }
+  if not 0 < count <= said.size { return }
   prove every middle: NodeId {
-    if earlier.spells_words(name, count - 1, from, middle) {
-      later.spells_words(name, count - 1, from, middle)
+    if earlier.spells_words(said, count - 1, from, middle) {
+      later.spells_words(said, count - 1, from, middle)
     }
   } by {
-    words_stay_spelled(earlier, later, name, count - 1, from, middle)
+    words_stay_spelled(earlier, later, said, count - 1, from, middle)
   }
 }
 
-proof fn names_stay_spelled(
-  earlier: WordGraph,
-  later: WordGraph,
-  label: Text,
-  from: NodeId,
-  to: NodeId,
-) {
+proof fn paths_stay(earlier: WordGraph, later: WordGraph, from: NodeId) {
   require later.includes(earlier)
-  claim later.keeps_names_of(earlier, label, from, to)
+  claim later.keeps_paths_of(earlier, from)
 
-  prove every name: Name {
+  prove every said: List<Word> {
     every middle: NodeId {
-      if earlier.spells_words(name, name.size - 1, from, middle) {
-        later.spells_words(name, name.size - 1, from, middle)
+      if earlier.spells_words(said, said.size - 1, from, middle) {
+        later.spells_words(said, said.size - 1, from, middle)
       }
     }
   } by {
-    words_stay_spelled(earlier, later, name, name.size - 1, from, middle)
+    words_stay_spelled(earlier, later, said, said.size - 1, from, middle)
   }
 }
 
@@ -169,7 +162,7 @@ pub proof fn stays_spelled(
 
   match pattern {
     :word(_) => {}
-    :blank(blank) => names_stay_spelled(earlier, later, blank.label, from, to)
+    :blank(_) => paths_stay(earlier, later, from)
     :sequence(parts) => if not parts.is_empty() {
       parts_stay_spelled(earlier, later, parts, parts.size, from, to)
     }
@@ -348,7 +341,7 @@ proof fn finishes_after(
 
 proof fn words_have_a_path(
   graph: WordGraph,
-  name: Name,
+  said: List<Word>,
   count: Int,
   from: NodeId,
   to: NodeId,
@@ -357,20 +350,20 @@ proof fn words_have_a_path(
   used: Int,
   filled: Int,
 ) {
-  require 0 <= count <= name.size, 0 <= used, 0 <= filled, used + name.size <= sentence.size
-  require sentence[used..used + name.size] == name, graph.spells_words(name, count, from, to)
+  require 0 <= count <= said.size, 0 <= used, 0 <= filled, used + said.size <= sentence.size
+  require sentence[used..used + said.size] == said, graph.spells_words(said, count, from, to)
   require graph.finishes(sentence, fillings, to, used + count, filled)
   claim graph.finishes(sentence, fillings, from, used, filled)
 
   if count == 0 { return }
   prove every middle: NodeId {
-    if graph.spells_words(name, count - 1, from, middle)
-        and graph.has_edge(middle, name[count - 1], Edge { to }) {
+    if graph.spells_words(said, count - 1, from, middle)
+        and graph.has_edge(middle, said[count - 1], Edge { to }) {
       graph.finishes(sentence, fillings, from, used, filled)
     }
   } by {
     finishes_by_edge(graph, sentence, fillings, middle, Edge { to }, used + count - 1, filled)
-    words_have_a_path(graph, name, count - 1, from, middle, sentence, fillings, used, filled)
+    words_have_a_path(graph, said, count - 1, from, middle, sentence, fillings, used, filled)
   }
 }
 

@@ -6,30 +6,6 @@ spec fn WordGraph.is_woken(self, wake_words: Frozen<WakeWords>, from: NodeId, to
   @endings.get(to) is some(later) and @has_ending(from, :woken(wake_words, later))
 }
 
-proof fn last_wake_word_may_join(
-  graph: WordGraph,
-  wake_words: Frozen<WakeWords>,
-  said: List<Word>,
-  from: NodeId,
-  at: NodeId,
-  to: NodeId,
-) {
-  require graph.is_woken(wake_words, from, to), wake_words.listed.has(said)
-  require graph.follows_words(said, said.size - 1, from, at)
-  claim graph.may_join(:word(said[said.size - 1]), at, to)
-}
-
-proof fn whole_words_stay_spelled(earlier: WordGraph, later: WordGraph, from: NodeId, to: NodeId) {
-  require later.includes(earlier)
-  claim every said: List<Word> {
-    if earlier.spells_words(said, said.size, from, to) {
-      later.spells_words(said, said.size, from, to)
-    }
-  } by {
-    words_stay_spelled(earlier, later, said, said.size, from, to)
-  }
-}
-
 pub proof fn requests_stay_compiled(
   earlier: WordGraph,
   later: WordGraph,
@@ -45,7 +21,7 @@ pub proof fn requests_stay_compiled(
       later.wakes(wake_words, start, awake) and later.compiles(pattern, awake)
     }
   } by {
-    whole_words_stay_spelled(earlier, later, start, awake)
+    paths_stay(earlier, later, start)
     stays_spelled(earlier, later, pattern, awake, end)
   }
 }
