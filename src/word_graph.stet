@@ -70,30 +70,41 @@ fn WordGraph.name_number(edit self, name: Name) -> Int {
   @names.get_or_insert(name, @names.size)
 }
 
-// Names that begin alike share nodes, so comparing two blanks doesn't try each pair of names.
-type SharedNodes = Map<(NodeId, Word), NodeId>
+// What begins alike shares a node, called a junction, so that the search needn't try each pair of
+// names or alternatives. It's found by the node before it, and by what leads from there.
+//
+// That takes two maps. A word in a name is only text, and is its own key. A part of a sequence is a
+// pattern, which can't be a key, so it's found by its hash, and is borrowed to confirm the find.
+data Junctions { after_word: WordJunctions = Map(), after_part: PartJunctions = Map() }
+
+// This has the node after "living" in `{room} = living room | living area`.
+type WordJunctions = Map<(NodeId, Word), NodeId>
+
+// This has the node after "[the]" in `[the] lamp | [the] fan`.
+type PartJunctions = Map<(NodeId, u64), PartJunction>
+data PartJunction { part: read Pattern, node: NodeId }
 
 // Adds a path for all but the last of these words, and returns where it ends.
 fn WordGraph.connect_leading_words(
   edit self,
   said: List<Word>,
   from: NodeId,
-  edit node_after: SharedNodes,
+  edit after_word: WordJunctions,
 ) -> NodeId {
-  proved require from < @nodes.size and @has_edges_of(node_after)
-  claim @includes(old self) and @has_edges_of(node_after)
+  proved require from < @nodes.size and @has_word_junctions(after_word)
+  claim @includes(old self) and @has_word_junctions(after_word)
   claim said.size > 0 and @spells_words(said, said.size - 1, from, result)
   claim @follows_words(said, said.size - 1, from, result)
 
   var at = from
   for done, word in said[..said.size - 1] {
-    invariant @includes(old self) and @has_edges_of(node_after)
+    invariant @includes(old self) and @has_word_junctions(after_word)
     invariant @spells_words(said, done, from, at) and @follows_words(said, done, from, at)
 
     spec before = self
     spec previous = at
     ending: ProofOnly<Ending> = proof_only(:after(:word(word), @endings[at]))
-    at = node_after.get_or_insert_by((at, copy word), () => {
+    at = after_word.get_or_insert_by((at, copy word), () => {
       node = @add_node(ending)
       @add_edge(at, word, Edge { to: node })
       node
@@ -111,13 +122,13 @@ fn WordGraph.connect_words(
   said: List<Word>,
   from: NodeId,
   last: Edge,
-  edit node_after: SharedNodes,
+  edit after_word: WordJunctions,
 ) {
-  proved require @may_join_words(said, from, last.to) and @has_edges_of(node_after)
-  claim @includes(old self) and @has_edges_of(node_after)
+  proved require @may_join_words(said, from, last.to) and @has_word_junctions(after_word)
+  claim @includes(old self) and @has_word_junctions(after_word)
   claim @has_path(said, from, last) and @keeps_paths_of(old self, from)
 
-  at = @connect_leading_words(said, from, edit node_after)
+  at = @connect_leading_words(said, from, edit after_word)
   spec started = self
   proof last_word_may_join(self, said, from, at, last.to)
   @add_edge(at, said[said.size - 1], last)
@@ -133,16 +144,16 @@ fn WordGraph.connect_name(
   name: Name,
   from: NodeId,
   to: NodeId,
-  edit node_after: SharedNodes,
+  edit after_word: WordJunctions,
 ) {
   proved require @may_join(:blank(blank), from, to) and blank.takes(said, name)
-  proved require @has_edges_of(node_after) and @labels.has(blank.label)
-  claim @includes(old self) and @has_edges_of(node_after)
+  proved require @has_word_junctions(after_word) and @labels.has(blank.label)
+  claim @includes(old self) and @has_word_junctions(after_word)
   claim @spells_name(blank.label, said, name, from, to)
   claim @keeps_paths_of(old self, from)
 
   fill = Fill { label: @labels[blank.label], name: @name_number(name) }
-  @connect_words(said, from, Edge { to, fill }, edit node_after)
+  @connect_words(said, from, Edge { to, fill }, edit after_word)
   proof paths_stay(old self, self, from)
 }
 
@@ -151,10 +162,10 @@ fn WordGraph.connect_names(
   blank: Frozen<Blank>,
   from: NodeId,
   to: NodeId,
-  edit node_after: SharedNodes,
+  edit after_word: WordJunctions,
 ) {
-  proved require @may_join(:blank(blank), from, to) and @has_edges_of(node_after)
-  claim @includes(old self) and @has_edges_of(node_after)
+  proved require @may_join(:blank(blank), from, to) and @has_word_junctions(after_word)
+  claim @includes(old self) and @has_word_junctions(after_word)
   claim @spells(:blank(blank), from, to)
 
   _ = @label_number(blank.label)
@@ -163,7 +174,7 @@ fn WordGraph.connect_names(
       _rest.has(other) or @spells_name(blank.label, other, other, from, to)
     }
 
-    @connect_name(blank, name, name, from, to, edit node_after)
+    @connect_name(blank, name, name, from, to, edit after_word)
   }
 
   spec named = self
@@ -178,15 +189,10 @@ fn WordGraph.connect_names(
         _rest.has(other) or @spells_name(blank.label, said, other, from, to)
       }
 
-      @connect_name(blank, said, name, from, to, edit node_after)
+      @connect_name(blank, said, name, from, to, edit after_word)
     }
   }
 }
-
-// Alternatives that begin alike share nodes too, such as the one after "[the]" in
-// "[the] lamp | [the] fan". A pattern can't be a key, so a part is looked up by its hash.
-data Junction { part: read Pattern, node: NodeId }
-type Junctions = Map<(NodeId, u64), Junction>
 
 // The hash only proposes a node. It stops at this depth, or nested brackets would take quadratic
 // time.
@@ -216,25 +222,24 @@ fn WordGraph.connect_part(
   edit self,
   part: Pattern,
   from: NodeId,
-  edit node_after: SharedNodes,
   edit junctions: Junctions,
 ) -> NodeId {
   from part
-  proved require from < @nodes.size and @has_edges_of(node_after) and @has_junctions(junctions)
-  claim @includes(old self) and @has_edges_of(node_after) and @has_junctions(junctions)
+  proved require from < @nodes.size and @has_junctions(junctions)
+  claim @includes(old self) and @has_junctions(junctions)
   claim @spells(part, from, result) and @follows_part(part, from, result)
 
   key = (from, hash(part))
-  if junctions.get(key) is some(known) and known.part == part {
+  if junctions.after_part.get(key) is some(known) and known.part == part {
     proof equal_patterns_are_spelled_alike(self, known.part, part, from, known.node)
     proof equal_patterns_span_alike(known.part, part)
     return known.node
   }
 
   node = @add_node(proof_only(:after(part, @endings[from])))
-  proof junctions_stay(old self, self, junctions)
-  @connect(part, from, node, edit node_after, edit junctions)
-  junctions[key] = Junction { part, node }
+  proof part_junctions_stay(old self, self, junctions.after_part)
+  @connect(part, from, node, edit junctions)
+  junctions.after_part[key] = PartJunction { part, node }
   node
 }
 
@@ -245,21 +250,19 @@ fn WordGraph.connect(
   pattern: Pattern,
   from: NodeId,
   to: NodeId,
-  edit node_after: SharedNodes,
   edit junctions: Junctions,
 ) {
   from pattern
-  proved require @may_join(pattern, from, to)
-  proved require @has_edges_of(node_after) and @has_junctions(junctions)
-  claim @includes(old self) and @has_edges_of(node_after) and @has_junctions(junctions)
+  proved require @may_join(pattern, from, to) and @has_junctions(junctions)
+  claim @includes(old self) and @has_junctions(junctions)
   claim @spells(pattern, from, to)
 
   match pattern {
     :word(word) => @add_edge(from, word, Edge { to })
-    :blank(blank) => @connect_names(blank, from, to, edit node_after)
+    :blank(blank) => @connect_names(blank, from, to, edit junctions.after_word)
     :choice(options) => for done, option in options {
       spec before = self
-      @connect(option, from, to, edit node_after, edit junctions)
+      @connect(option, from, to, edit junctions)
       prove every i in 0..done { @spells(options[i], from, to) } by {
         stays_spelled(before, self, options[i], from, to)
       }
@@ -268,7 +271,7 @@ fn WordGraph.connect(
     :sequence(parts) => {
       var at = from
       for index, part in parts {
-        invariant @includes(old self) and @has_edges_of(node_after) and @has_junctions(junctions)
+        invariant @includes(old self) and @has_junctions(junctions)
 
         // The paths to `at` say the parts so far, and nothing else.
         invariant @spells_in_turn(parts, index, from, at)
@@ -277,10 +280,10 @@ fn WordGraph.connect(
         spec before = self
         spec previous = at
         if index == parts.size - 1 {
-          @connect(part, at, to, edit node_after, edit junctions)
+          @connect(part, at, to, edit junctions)
           at = to
         } else {
-          at = @connect_part(part, at, edit node_after, edit junctions)
+          at = @connect_part(part, at, edit junctions)
           proof one_more_part_follows(before, self, parts, index, from, previous, at)
         }
 
@@ -300,8 +303,8 @@ pub fn WordGraph.add(edit self, pattern: Pattern) -> NodeId {
   claim @includes(old self) and @compiles(pattern, result)
 
   start = @add_node(proof_only(:all_of(pattern)))
-  var node_after: SharedNodes = Map(), junctions: Junctions = Map()
-  @connect(pattern, start, end, edit node_after, edit junctions)
+  var junctions = Junctions {}
+  @connect(pattern, start, end, edit junctions)
   start
 }
 
@@ -334,17 +337,17 @@ pub fn WordGraph.add_wake_words(edit self, wake_words: Frozen<WakeWords>, to: No
 
   from = @add_node(proof_only(:woken(wake_words, @endings[to])))
   @add_skip(from, to)
-  var node_after: SharedNodes = Map()
+  var after_word: WordJunctions = Map()
   spec begun = self
   for said in wake_words.listed {
-    invariant @includes(begun) and @has_edges_of(node_after)
+    invariant @includes(begun) and @has_word_junctions(after_word)
 
     // Each wake word so far still has its path, though later ones share its nodes.
     invariant every other in wake_words.listed {
       _rest.has(other) or @has_path(other, from, Edge { to })
     }
 
-    @connect_words(said, from, Edge { to }, edit node_after)
+    @connect_words(said, from, Edge { to }, edit after_word)
   }
 
   from

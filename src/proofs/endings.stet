@@ -132,6 +132,17 @@ spec fn WordGraph.follows_words(
     }
 }
 
+// The same, after one part of a sequence.
+spec fn WordGraph.follows_part(self, part: Pattern, from: NodeId, to: NodeId) -> Bool {
+  from < @endings.size and to < @endings.size and every sentence: List<Word> {
+    every last: Size {
+      @may_end(to, sentence, last) or any first: Size {
+        spans(part, sentence, first, last) and not @may_end(from, sentence, first)
+      }
+    }
+  }
+}
+
 // The same, after the first parts of a sequence.
 spec fn WordGraph.follows_parts(
   self,
@@ -147,6 +158,22 @@ spec fn WordGraph.follows_parts(
       }
     }
   }
+}
+
+proof fn one_more_part_follows(
+  earlier: WordGraph,
+  later: WordGraph,
+  parts: [Pattern],
+  count: Int,
+  from: NodeId,
+  at: NodeId,
+  to: NodeId,
+) {
+  require later.includes(earlier), 0 <= count < parts.size
+  require earlier.follows_parts(parts, count, from, at), later.follows_part(parts[count], at, to)
+  claim later.follows_parts(parts, count + 1, from, to)
+
+  prove later.follows_parts(parts, count, from, at)
 }
 
 proof fn last_word_may_join(

@@ -1,46 +1,31 @@
-// Why alternatives that begin alike may share a node. What leads to it, and what may follow it,
-// depend only on the part and the node before it, and equal parts say the same.
+// Why what begins alike may share a node. What leads to it, and what may follow it, depend only on
+// the word or the part and the node before it, and equal parts say the same.
 part of word_graph
 
 spec fn WordGraph.has_junctions(self, junctions: Junctions) -> Bool {
-  every key, junction in junctions {
+  @has_word_junctions(junctions.after_word) and @has_part_junctions(junctions.after_part)
+}
+
+spec fn WordGraph.has_word_junctions(self, after_word: WordJunctions) -> Bool {
+  every key, to in after_word {
+    @has_edge(key.0, key.1, Edge { to })
+      and @endings.get(key.0) is some(ending)
+      and @has_ending(to, :after(:word(key.1), ending))
+  }
+}
+
+spec fn WordGraph.has_part_junctions(self, after_part: PartJunctions) -> Bool {
+  every key, junction in after_part {
     @spells(junction.part, key.0, junction.node)
       and @follows_part(junction.part, key.0, junction.node)
   }
 }
 
-// Is an ending allowed at `to`, unless the part's words make it one that `from` rules out?
-spec fn WordGraph.follows_part(self, part: Pattern, from: NodeId, to: NodeId) -> Bool {
-  from < @endings.size and to < @endings.size and every sentence: List<Word> {
-    every last: Size {
-      @may_end(to, sentence, last) or any first: Size {
-        spans(part, sentence, first, last) and not @may_end(from, sentence, first)
-      }
-    }
-  }
-}
+proof fn part_junctions_stay(earlier: WordGraph, later: WordGraph, after_part: PartJunctions) {
+  require later.includes(earlier), earlier.has_part_junctions(after_part)
+  claim later.has_part_junctions(after_part)
 
-proof fn one_more_part_follows(
-  earlier: WordGraph,
-  later: WordGraph,
-  parts: [Pattern],
-  count: Int,
-  from: NodeId,
-  at: NodeId,
-  to: NodeId,
-) {
-  require later.includes(earlier), 0 <= count < parts.size
-  require earlier.follows_parts(parts, count, from, at), later.follows_part(parts[count], at, to)
-  claim later.follows_parts(parts, count + 1, from, to)
-
-  prove later.follows_parts(parts, count, from, at)
-}
-
-proof fn junctions_stay(earlier: WordGraph, later: WordGraph, junctions: Junctions) {
-  require later.includes(earlier), earlier.has_junctions(junctions)
-  claim later.has_junctions(junctions)
-
-  prove every key, junction in junctions { later.spells(junction.part, key.0, junction.node) } by {
+  prove every key, junction in after_part { later.spells(junction.part, key.0, junction.node) } by {
     stays_spelled(earlier, later, junction.part, key.0, junction.node)
   }
 }

@@ -9,14 +9,6 @@ pub spec fn WordGraph.has_skip(self, from: NodeId, to: NodeId) -> Bool {
   from < @nodes.size and @nodes[from].skips.has(to)
 }
 
-spec fn WordGraph.has_edges_of(self, node_after: SharedNodes) -> Bool {
-  every key, to in node_after {
-    @has_edge(key.0, key.1, Edge { to })
-      and @endings.get(key.0) is some(ending)
-      and @has_ending(to, :after(:word(key.1), ending))
-  }
-}
-
 pub spec fn WordGraph.stands_for(self, fill: Fill, label: Text, name: Name) -> Bool {
   @labels.get(label) == fill.label and @names.get(name) == fill.name
 }
