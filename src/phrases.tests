@@ -1,24 +1,9 @@
 import random
 import unicode
 import ./model
+import ./outcomes { accepts, complaint, outcome }
 import ./problem { BadLine }
 import ./words
-
-// Does the file's first phrase match the sentence?
-fn accepts(file: Str, sentence: Str) -> Bool {
-  not parse(file)[0].pattern.ways_to_match(words.split(sentence)).is_empty()
-}
-
-fn complaint(file: Str) -> Text {
-  _ = parse(file) catch bad { return "{bad.line}: {bad.problem.message()}" }
-  "accepted"
-}
-
-type Outcome = accepted(List<Phrase>) | refused(BadLine)
-
-fn outcome(file: Str) -> Outcome {
-  :accepted(parse(file) catch bad { return :refused(bad) })
-}
 
 test "a phrase has a line, an action and a priority" {
   phrases = parse("\u{feff}#Mine\r\n\r\nLights_On: on\r\nnight priority -2 : sleep # at ten\n")

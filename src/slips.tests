@@ -1,6 +1,6 @@
 // Each test writes one kind of slip in many ways, and in every kind of line. Beside them are texts
 // that only look like it, which have to be accepted.
-import ./phrases
+import ./outcomes { complaint }
 
 // Each `@` stands for the text that's tried, which is on the file's second line.
 const in_patterns: [Str] = ["go: go @", "go: (go @ | x) x", "go: go [[x] @ x]", "<unused> = go @"]
@@ -10,16 +10,20 @@ const in_wake_word = "wake = y | @"
 const in_names: [Str] = [`go {a = 5@}: go`, `{a = 5 @} = y`]
 const in_comment = "go: go # @"
 
+// Empty advice is a part of every message.
+const any_advice = ""
+
 // The file has to be refused at that line with this advice, or accepted if there's none.
 fn expect_advice(place: Str, text: Str, advice: Str?) {
   line = place.replace("@", text)
-  var outcome = "{line} is accepted"
-  _ = phrases.parse("\{a} = x | 5\n{line}") catch bad {
-    expect bad.line == 2
-    outcome = "{line} is refused: {bad.problem.message()}"
+  told = complaint("\{a} = x | 5\n{line}")
+  is_right = match advice {
+    some(words) => told.starts_with("2: ") and told.contains(words)
+    none => told == "accepted"
   }
 
-  expect outcome.contains(advice else "is accepted")
+  // This is written so that a failure shows the line, and what was said of it.
+  expect (line, told, is_right) == (line, told, true)
 }
 
 // Every text that has at most this many of these pieces.
@@ -75,7 +79,7 @@ fn texts_with_dots() -> List<Text> {
 test "outside a blank's list, dots are refused wherever they stand, but for a comment" {
   place = each(in_patterns + in_names + [in_nickname, in_wake_word])
   for text in texts_with_dots() {
-    expect_advice(place, text, "is refused")
+    expect_advice(place, text, any_advice)
     expect_advice(in_comment, text, none)
   }
 }

@@ -1,8 +1,8 @@
-import ./problem { BadLine, Problem }
+import ./outcomes { outcome }
+import ./problem { Problem }
 
 fn problem_of(line: Str) -> Problem? {
-  _ = parse_lines(line) catch bad { return bad.problem }
-  none
+  if outcome(line) is :refused(bad) { copy bad.problem } else { none }
 }
 
 // Each text has one mistake, and the texts are in the order in which their mistakes are looked for.
