@@ -10,6 +10,13 @@ fn with_tool(scene: fn()) {
   scenarios.run(main, autostart: false, files: [("home", home)], scene)
 }
 
+// Runs a command on a file of these lines, which is called book. The requests are its input. Only
+// bytes that aren't UTF-8, or another name for the file, need `write_file`.
+fn run_on(lines: [Str], command: Str, requests: [Str] = []) -> CommandResult {
+  write_file("book", lines.join("\n"))
+  run_command(command, input: requests.join("\n"))
+}
+
 fn printed(exit_code: u8, lines: [Str]) -> CommandResult {
   CommandResult { exit_code, stdout: lines.join("\n") + "\n" }
 }
@@ -64,9 +71,9 @@ test "a request with two meanings is ambiguous, unless a priority settles it" wi
 }
 
 test "an ambiguous answer lists the outranked readings too" with scenarios {
+  file = ["low priority -4: go", "left priority 2: go", "middle: go", "right priority 2: go"]
   with_tool(() => {
-    write_file("tie", "low priority -4: go\nleft priority 2: go\nmiddle: go\nright priority 2: go")
-    expect run_command("match tie go") == printed(1, [
+    expect run_on(file, "match book go") == printed(1, [
       `ambiguous: "go"`,
       `  left (line 2, priority 2): go`,
       `  right (line 4, priority 2): go`,
@@ -160,9 +167,8 @@ test "a file that isn't UTF-8 is refused" with scenarios {
 test "a file that's missing or wrong is refused" with scenarios {
   with_tool(() => {
     expect run_command("match absent hello") == refused("absent: no such file or folder")
-    write_file("loop", "greet: hello\n<very> = very [<very>]\n")
-    expect run_command("match loop hello")
-      == refused("loop:2: <very> refers to itself: <very> -> <very>")
+    expect run_on(["greet: hello", "<very> = very [<very>]"], "match book hello")
+      == refused("book:2: <very> refers to itself: <very> -> <very>")
     expect run_command("").exit_code == 2
   })
 }
@@ -185,9 +191,9 @@ test "check prints each collision, and fails if one is ambiguous" with scenarios
 }
 
 test "a settled collision names the phrase that wins, even if that's a third one" with scenarios {
+  file = ["low: go", "top priority 2: go", "middle priority 1: go"]
   with_tool(() => {
-    write_file("three", "low: go\ntop priority 2: go\nmiddle priority 1: go")
-    expect run_command("check three") == printed(0, [
+    expect run_on(file, "check book") == printed(0, [
       `settled: "go"`,
       `  low (line 1): go`,
       `  top (line 2, priority 2): go`,
@@ -210,8 +216,7 @@ test "a settled collision names the phrase that wins, even if that's a third one
 
 test "a file whose lines end with CR alone is checked like any other" with scenarios {
   with_tool(() => {
-    write_file("old", home.replace("\n", "\r"))
-    expect run_command("check old") == run_command("check home")
+    expect run_on([home.replace("\n", "\r")], "check book") == run_command("check home")
   })
 }
 
@@ -219,37 +224,29 @@ const comment_advice =
   "write a comment as ` # note`, with both spaces: any other `#` needs a digit, as in `lamp #2`"
 
 test "a note whose # doesn't stand alone is refused, and not taken for words" with scenarios {
+  in_list = [
+    `{room} = kitchen | hall #upstairs`,
+    `room_on: turn on the {room} light`,
+    `lamp_on: turn on the hall light`,
+  ]
+  in_phrase = ["#evening", "all_off: lights off", "sleep: lights off ## bedtime"]
+  in_unused_part = ["all_off: lights off", "<unused> = good night# bedtime"]
   with_tool(() => {
-    write_file(
-      "hall",
-      [
-        `{room} = kitchen | hall #upstairs`,
-        `room_on: turn on the {room} light`,
-        `lamp_on: turn on the hall light`,
-      ].join("\n"),
-    )
-    expect run_command("check hall") == refused("hall:1: {comment_advice}")
-
-    write_file("bed", "#evening\nall_off: lights off\nsleep: lights off ## bedtime\n")
-    expect run_command("check bed") == refused("bed:3: {comment_advice}")
-
-    write_file("unused", "all_off: lights off\n<unused> = good night# bedtime\n")
-    expect run_command("match unused lights off") == refused("unused:2: {comment_advice}")
+    expect run_on(in_list, "check book") == refused("book:1: {comment_advice}")
+    expect run_on(in_phrase, "check book") == refused("book:3: {comment_advice}")
+    expect run_on(in_unused_part, "match book lights off") == refused("book:2: {comment_advice}")
   })
 }
 
 test "a # may be before a digit, in a comment or in a request" with scenarios {
+  file = [
+    `#lamps ## all of them`,
+    `{lamp} = lamp #2 | lamp#3 # by the #bed, see c#`,
+    `lamp_on: turn on {lamp} #`,
+  ]
+  requests = ["turn on lamp #2", "turn on lamp#3", "turn on lamp #2 #now"]
   with_tool(() => {
-    write_file(
-      "lamps",
-      [
-        `#lamps ## all of them`,
-        `{lamp} = lamp #2 | lamp#3 # by the #bed, see c#`,
-        `lamp_on: turn on {lamp} #`,
-      ].join("\n"),
-    )
-    input = "turn on lamp #2\nturn on lamp#3\nturn on lamp #2 #now\n"
-    expect run_command("match lamps", input: input) == printed(3, [
+    expect run_on(file, "match book", requests) == printed(3, [
       `understood: "turn on lamp #2"`,
       `  lamp_on (line 3): turn on {lamp = lamp #2}`,
       `understood: "turn on lamp#3"`,
@@ -261,19 +258,19 @@ test "a # may be before a digit, in a comment or in a request" with scenarios {
 
 test "an invisible character doesn't hide a collision" with scenarios {
   with_tool(() => {
-    write_file("pasted", "all_off: lights off\u{200b}\nsleep: lights off\n")
-    expect run_command("check pasted") == printed(1, [
-      `ambiguous: "lights off"`,
-      `  all_off (line 1): lights off`,
-      `  sleep (line 2): lights off`,
-      "",
-      `2 phrases, 1 collision: 1 ambiguous, 0 settled`,
-    ])
+    expect run_on(["all_off: lights off\u{200b}", "sleep: lights off"], "check book")
+      == printed(1, [
+        `ambiguous: "lights off"`,
+        `  all_off (line 1): lights off`,
+        `  sleep (line 2): lights off`,
+        "",
+        `2 phrases, 1 collision: 1 ambiguous, 0 settled`,
+      ])
   })
 }
 
 test "invisible characters do no harm in a label, a range or a comment's mark" with scenarios {
-  lines = [
+  file = [
     "\u{200e}# pasted",
     "\u{feff}",
     "\{le\u{ad}vel} = 0.\u{200b}.100 #\u{2060} percent",
@@ -281,8 +278,7 @@ test "invisible characters do no harm in a label, a range or a comment's mark" w
     "preset priority \u{2066}1\u{2069}: set lamp #2 to 5\u{200d}0 %",
   ]
   with_tool(() => {
-    write_file("pasted", lines.join("\n"))
-    expect run_command("check pasted") == printed(0, [
+    expect run_on(file, "check book") == printed(0, [
       `settled: "set lamp #2 to 50 %"`,
       `  dim (line 4): set lamp #2 to {level = 50} %`,
       `  preset (line 5, priority 1): set lamp #2 to 50 %`,
@@ -294,25 +290,27 @@ test "invisible characters do no harm in a label, a range or a comment's mark" w
 }
 
 test "invisible characters in a request are ignored, and never split a word" with scenarios {
+  file = [`{room} = café | living room`, `room_on: light the {room}`]
+  requests = [
+    "\u{feff}Light the liv\u{ad}ing room.\u{200e}",
+    "\u{200b}",
+    "light the cafe\u{200b}\u{301}",
+  ]
   with_tool(() => {
-    write_file("rooms", "\{room} = café | living room\nroom_on: light the \{room}\n")
-    input =
-      "\u{feff}Light the liv\u{ad}ing room.\u{200e}\n\u{200b}\nlight the cafe\u{200b}\u{301}\n"
-    expect run_command("match rooms", input: input) == printed(0, [
+    expect run_on(file, "match book", requests) == printed(0, [
       `understood: "light the living room"`,
       `  room_on (line 2): light the {room = living room}`,
       `understood: "light the café"`,
       `  room_on (line 2): light the {room = café}`,
     ])
-    expect run_command("match rooms 'light the living\u{200b}room'")
+    expect run_on(file, "match book 'light the living\u{200b}room'")
       == printed(3, [`unknown: "light the livingroom"`])
   })
 }
 
 test "an invisible character doesn't turn a negative number into an option" with scenarios {
   with_tool(() => {
-    write_file("cold", "chill: set -5")
-    expect run_command("match cold set -\u{200e}5")
+    expect run_on(["chill: set -5"], "match book set -\u{200e}5")
       == printed(0, [`understood: "set -5"`, `  chill (line 1): set -5`])
   })
 }
@@ -321,21 +319,21 @@ test "invisible characters change no answer to standard input" (seed: u32) with 
   input = "Set the living room to 50%.\r\n\r\n \nturn the reading light down\n\ncafe\u{301} #x\n"
   var rng = random.new(seed)
   with_tool(() => {
-    write_file("pasted", model.with_invisible(edit rng, home))
-    expect run_command("match pasted", input: model.with_invisible(edit rng, input))
+    file = model.with_invisible(edit rng, home)
+    expect run_on([file], "match book", [model.with_invisible(edit rng, input)])
       == run_command("match home", input: input)
   })
 }
 
 test "an invisible character changes nothing in an argument after the file" with scenarios {
-  command = each("match cold", "match cold set", "match cold -- set", "match -- cold set")
+  file = ["chill: [set] (hall | -5 [%] | -x)", "freeze: [set] (-5 | -.5)"]
+  command = each("match book", "match book set", "match book -- set", "match -- book set")
   argument = each("", "hall", "-5", "-.5", "-5%", "-", "- 5", "-x", "--", "--help")
   with_tool(() => {
-    write_file("cold", "chill: [set] (hall | -5 [%] | -x)\nfreeze: [set] (-5 | -.5)")
-    plain = run_command("{command} '{argument}'")
+    plain = run_on(file, "{command} '{argument}'")
     for at in 0..=argument.size {
       for c in model.invisible {
-        expect run_command("{command} '{argument[..at]}{c}{argument[at..]}'") == plain
+        expect run_on(file, "{command} '{argument[..at]}{c}{argument[at..]}'") == plain
       }
     }
   })
@@ -360,19 +358,10 @@ test "a file's name keeps its invisible characters" with scenarios {
 
 test "check passes once nothing is ambiguous" with scenarios {
   with_tool(() => {
-    write_file("home", home.replace("dim_lamp:", "dim_lamp priority 1:"))
-    result = run_command("check home")
+    result = run_on([home.replace("dim_lamp:", "dim_lamp priority 1:")], "check book")
     expect result.exit_code == 0 and result.stdout.ends_with("0 ambiguous, 2 settled\n")
-
-    write_file("home", "on: lights on")
-    expect run_command("check home") == printed(0, ["1 phrase, no collisions"])
+    expect run_on(["on: lights on"], "check book") == printed(0, ["1 phrase, no collisions"])
   })
-}
-
-// Runs a command on a file of these lines, which is called book.
-fn run_on(lines: [Str], command: Str, requests: [Str] = []) -> CommandResult {
-  write_file("book", lines.join("\n"))
-  run_command(command, input: requests.join("\n"))
 }
 
 test "a reading shows the name, and then the nickname that was said" with scenarios {
@@ -883,7 +872,7 @@ fn expect_answer_as_in(book: model.Book, request: [Text]) {
     }
   }
 
-  result = run_command("match book {request.join(" ")}")
+  result = run_on([book.file], "match book {request.join(" ")}")
   lines = result.stdout.lines().map(line => copy line)
   if book.meanings(request).size > 1 {
     expect result.exit_code == 1 and lines[0] == "ambiguous: \"{request.join(" ")}\""
@@ -897,7 +886,6 @@ fn expect_answer_as_in(book: model.Book, request: [Text]) {
 test "match prints the model's readings, with each name marked" (seed: u32) with scenarios {
   book = model.random_book(seed)
   with_tool(() => {
-    write_file("book", book.file)
     for phrase in book.phrases {
       longest =
         phrase.sayings.max_by(saying => saying.words.size) else panic("a phrase says something")
@@ -933,8 +921,7 @@ fn expect_collision_of(book: model.Book, a: model.Taught, b: model.Taught, lines
 test "check prints each of the model's collisions, and counts them" (seed: u32) with scenarios {
   book = model.random_book(seed)
   with_tool(() => {
-    write_file("book", book.file)
-    result = run_command("check book")
+    result = run_on([book.file], "check book")
     var blocks = result.stdout.split_text("\n\n").list(), total = 0, ambiguous = 0
     for index, a in book.phrases {
       for b in book.phrases[index..] {
