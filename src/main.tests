@@ -4,24 +4,24 @@ import system
 import server/scenarios { CommandResult, run_command, write_file }
 import ./model
 
-const home: Str = embed "../examples/home.phrases"
+pub const home: Str = embed "../examples/home.phrases"
 
-fn with_tool(scene: fn()) {
+pub fn with_tool(scene: fn()) {
   scenarios.run(main, autostart: false, files: [("home", home)], scene)
 }
 
 // Runs a command on a file of these lines, which is called book. The requests are its input. Only
 // bytes that aren't UTF-8, or another name for the file, need `write_file`.
-fn run_on(lines: [Str], command: Str, requests: [Str] = []) -> CommandResult {
+pub fn run_on(lines: [Str], command: Str, requests: [Str] = []) -> CommandResult {
   write_file("book", lines.join("\n"))
   run_command(command, input: requests.join("\n"))
 }
 
-fn printed(exit_code: u8, lines: [Str]) -> CommandResult {
+pub fn printed(exit_code: u8, lines: [Str]) -> CommandResult {
   CommandResult { exit_code, stdout: lines.join("\n") + "\n" }
 }
 
-fn refused(message: Str) -> CommandResult {
+pub fn refused(message: Str) -> CommandResult {
   CommandResult { exit_code: 2, stderr: "phrases: {message}\n" }
 }
 
@@ -210,48 +210,6 @@ test "a settled collision names the phrase that wins, even if that's a third one
       `  top (line 2) has a higher priority`,
       "",
       `3 phrases, 3 collisions: 0 ambiguous, 3 settled`,
-    ])
-  })
-}
-
-test "a file whose lines end with CR alone is checked like any other" with scenarios {
-  with_tool(() => {
-    expect run_on([home.replace("\n", "\r")], "check book") == run_command("check home")
-  })
-}
-
-const comment_advice =
-  "write a comment as ` # note`, with both spaces: any other `#` needs a digit, as in `lamp #2`"
-
-test "a note whose # doesn't stand alone is refused, and not taken for words" with scenarios {
-  in_list = [
-    `{room} = kitchen | hall #upstairs`,
-    `room_on: turn on the {room} light`,
-    `lamp_on: turn on the hall light`,
-  ]
-  in_phrase = ["#evening", "all_off: lights off", "sleep: lights off ## bedtime"]
-  in_unused_part = ["all_off: lights off", "<unused> = good night# bedtime"]
-  with_tool(() => {
-    expect run_on(in_list, "check book") == refused("book:1: {comment_advice}")
-    expect run_on(in_phrase, "check book") == refused("book:3: {comment_advice}")
-    expect run_on(in_unused_part, "match book lights off") == refused("book:2: {comment_advice}")
-  })
-}
-
-test "a # may be before a digit, in a comment or in a request" with scenarios {
-  file = [
-    `#lamps ## all of them`,
-    `{lamp} = lamp #2 | lamp#3 # by the #bed, see c#`,
-    `lamp_on: turn on {lamp} #`,
-  ]
-  requests = ["turn on lamp #2", "turn on lamp#3", "turn on lamp #2 #now"]
-  with_tool(() => {
-    expect run_on(file, "match book", requests) == printed(3, [
-      `understood: "turn on lamp #2"`,
-      `  lamp_on (line 3): turn on {lamp = lamp #2}`,
-      `understood: "turn on lamp#3"`,
-      `  lamp_on (line 3): turn on {lamp = lamp#3}`,
-      `unknown: "turn on lamp #2 #now"`,
     ])
   })
 }
@@ -656,14 +614,6 @@ test "a loop through two parts refuses the file, though no phrase uses it" with 
   })
 }
 
-test "a broken range among nicknames gets advice on nicknames" with scenarios {
-  file = [`{level} = 0..100`, `{level = 50} = half | 40.. 60`, `dim: dim to {level}`]
-  with_tool(() => {
-    expect run_on(file, "check book")
-      == refused("book:2: a nickname is plain words, with no brackets, range, part or blank")
-  })
-}
-
 test "an ambiguous sentence is shown, though a shorter one is settled" with scenarios {
   file = ["a: lights [down [low]]", "b: lights [down] [low]", "c priority 1: lights"]
   with_tool(() => {
@@ -766,91 +716,6 @@ test "after --, even --help is a word of the request" with scenarios {
   with_tool(() => {
     expect run_on(["play: play -x [--help]"], "match book -- play -x --help")
       == printed(0, [`understood: "play -x --help"`, `  play (line 1): play -x --help`])
-  })
-}
-
-const priority_advice =
-  "a priority goes before the colon, as in `on priority 2:`: for those words, write `priority (2)`"
-
-const colon_advice =
-  "a pattern's `:` needs a digit on each side, as in `7:30`: drop it, or give each phrase a line"
-
-test "a misplaced priority, or a second phrase on a line, is refused" with scenarios {
-  misplaced = each("a: lights on Priority 2", "a: priority 2: lights on")
-  with_tool(() => {
-    expect run_on(["b: lights on", misplaced], "check book") == refused("book:2: {priority_advice}")
-    two_in_one = ["sleep: lights off", "", "on: lights on; off: lights off"]
-    expect run_on(two_in_one, "match book lights off") == refused("book:3: {colon_advice}")
-  })
-}
-
-const dots_advice = "leave out the dots: `..` and `…` are only for a range in a blank's list, as in `\{level} = 0..100`"
-const dash_advice = "write a range with two dots, as in `0..100`, or make this a nickname, as in `\{shop = deli} = 7-11`"
-
-test "a mistyped range is refused, and not taken for words" with scenarios {
-  (dim, half) = (`dim: dim to {level}`, "half: dim to 50")
-  dashed = each(`{level} = 0-100`, `{level} = max | 0-100`)
-  dotted = each(`{level} = 0% ... 100%`, `{level} = 1 | 2 | ... 100`)
-  with_tool(() => {
-    expect run_on([dashed, dim, half], "check book") == refused("book:1: {dash_advice}")
-    expect run_on([dim, half, dotted], "check book") == refused("book:3: {dots_advice}")
-    expect run_on(["dim: dim to <level>", "<level> = 0…100", half], "check book")
-      == refused("book:2: {dots_advice}")
-  })
-}
-
-const comma_advice =
-  "put `|` between alternatives: a comma or a semicolon in brackets or a part can only end one"
-
-test "a comma between alternatives is refused, and doesn't join them" with scenarios {
-  with_tool(() => {
-    expect run_on(["b: turn on", "a: (turn, switch) on"], "check book")
-      == refused("book:2: {comma_advice}")
-    expect run_on(["b: turn on", "a: <turn> on", "<turn> = turn, switch"], "check book")
-      == refused("book:3: {comma_advice}")
-  })
-}
-
-test "what only looks like a slip is accepted, and a request may hold anything" with scenarios {
-  file = [
-    `{shop} = bakery | corner shop # and so on..., see: priority 2`,
-    `{shop = corner shop} = 7-11`,
-    `{level} = -5 | 0..100`,
-    `<warmth> = 2,700 | 4,000`,
-    `night: good night, house`,
-    `alarm priority 1: [please,] wake me at 7:30`,
-    `urgent: make it priority (2)`,
-    `rank: give it priority {level}`,
-    `white: set the white to <warmth>`,
-    `route: light the way to the {shop}`,
-    `door: unlock flat 3-12`,
-  ]
-  requests = [
-    "Good night... house…",
-    "Please, wake me at 7:30",
-    "make it: priority 2",
-    "give it priority -5",
-    "set the white to 2,700",
-    "light the way to the 7-11",
-    "unlock flat 3-12",
-  ]
-  with_tool(() => {
-    expect run_on(file, "match book", requests) == printed(0, [
-      `understood: "good night house"`,
-      `  night (line 5): good night house`,
-      `understood: "please wake me at 7:30"`,
-      `  alarm (line 6, priority 1): please wake me at 7:30`,
-      `understood: "make it priority 2"`,
-      `  urgent (line 7): make it priority 2`,
-      `understood: "give it priority -5"`,
-      `  rank (line 8): give it priority {level = -5}`,
-      `understood: "set the white to 2,700"`,
-      `  white (line 9): set the white to 2,700`,
-      `understood: "light the way to the 7-11"`,
-      `  route (line 10): light the way to the {shop = corner shop (7-11)}`,
-      `understood: "unlock flat 3-12"`,
-      `  door (line 11): unlock flat 3-12`,
-    ])
   })
 }
 

@@ -3,6 +3,7 @@ import unicode
 import ./model
 import ./outcomes { accepts, complaint, outcome }
 import ./problem { BadLine }
+import ./syntax/source { line_endings }
 import ./words
 
 test "a phrase has a line, an action and a priority" {
@@ -11,57 +12,6 @@ test "a phrase has a line, an action and a priority" {
     == [(3, "lights_on", 0), (4, "night", -2)]
   expect phrases[1].pattern == :word("sleep")
   expect parse("").is_empty()
-}
-
-const line_endings: List<Text> = ["\r\n", "\n", "\r", "\u{b}", "\u{85}", "\u{2028}", "\u{2029}"]
-
-test "a file says the same, on the same lines, however each of them ends" (seed: u32) {
-  lines = "# Mine\n \n{model.random_book(seed).file}".lines().map(line => copy line)
-  var rng = random.new(seed)
-  mixed = lines.map(line => line + line_endings[rng.below(line_endings.size)]).join("")
-  expect parse(mixed) == parse(lines.join("\n"))
-}
-
-// A plain model of comments, which goes by characters where the program goes by words.
-fn before_comment(line: Str) -> Text {
-  chars = line.char_list()
-  var kept = ""
-  for at, c in chars {
-    if c == '#' {
-      if kept.is_blank() { break }
-      if chars[at - 1].is_space() and (at + 1 == chars.size or chars[at + 1].is_space()) { break }
-    }
-
-    kept.push_char(c)
-  }
-
-  kept
-}
-
-test "wherever a # stands, it's in a comment, before a digit, or refused at its line" {
-  line = each(
-    "go priority 1: [a] <b>",
-    `go {c = d}: a`,
-    `{c} = d | 1..2`,
-    "<e> = (f|g)",
-    `{c = d} = h`,
-    "wake = i | j",
-    "",
-  )
-  hash = each("#", " #", "\u{a0}#", "#2#", "# #")
-  for after in ["", " ", "\t", "#", "0", "9", "/", ":", "x", "٢", "²", " 2"] {
-    for at in 0..=line.size {
-      marked = line[..at] + hash + after + line[at..]
-      kept = before_comment(marked)
-      file = "<b> = b\n{marked}"
-      if kept.split('#').list()[1..].any(rest => rest.get(0) is not some('0'..='9')) {
-        expect complaint(file).starts_with("2: write a comment as")
-      } else {
-        expect not complaint(file).contains("comment")
-        expect outcome(file) == outcome("<b> = b\n{kept}")
-      }
-    }
-  }
 }
 
 test "optional words and alternatives nest" {
@@ -206,68 +156,6 @@ test "a blank's list has nothing else" {
   expect parse(`{a} = kitchen, hall`) fails BadLine { line: 1, problem: :comma_between_names }
   expect complaint("\{a} = \{b}") == "1: \{b} isn't defined"
   expect complaint("<a> = x\non: \{a}") == "2: \{a} isn't defined"
-}
-
-test "names can't be listed with commas or semicolons" {
-  list = each("kitchen,hall", "kitchen; hall", `"kitchen," "hall"`, "kitchen |,hall", "1;2")
-  expect parse("\{a} = {list}") fails BadLine { line: 1, problem: :comma_between_names }
-}
-
-test "however two names are set apart, the file is refused or has each of them" {
-  (first, second) = (each("hall", "room 1"), each("den", "back 2"))
-  between =
-    each("", " ", "\"") + each(",", ";", "|") + each("", " ", "\"", "|", " |", ",", "\u{a0}")
-  file = "go: go \{room}\n\{room} = {first}{between}{second}"
-  _ = parse(file) catch bad {
-    expect bad is BadLine { line: 2, problem: :comma_between_names | :no_words }
-    return
-  }
-
-  expect accepts(file, "go {first}") and accepts(file, "go {second}")
-}
-
-test "a name may have one comma inside a number, and any punctuation at its end" {
-  file = "go: go \{a}\n\{a} = 1,000 | 20,5 degrees, | hall;"
-  expect accepts(file, "go {each("1,000", "20,5 degrees", "hall")}")
-  expect parse(`{a} = 10,20,30`) fails BadLine { line: 1, problem: :comma_between_names }
-}
-
-test "a range has each number from its low end to its high end, and no other" {
-  (low, high) = each((0, 0), (0, 100), (99, 1001), (0, 9999), (9999, 9999))
-  :blank(level) =
-    parse("set: \{level}\n\{level} = {low}..{high}")[0].pattern else panic("it's a blank")
-  expect level.names.size == high - low + 1
-  for number in low..=high { expect level.names.has(["{number}"]) }
-}
-
-test "a range is checked" {
-  expect parse("\{a} = {each("0..9999", "5..5")}").is_empty()
-  expect parse(
-    "\{a} = {each("0..10000", "2..1", "-1..5", "a..z", "..5", "0 .. 5")}"
-  ) fails BadLine { line: 1, problem: :bad_range }
-  expect parse("dim: dim to 0..100") fails BadLine { line: 1, problem: :misplaced_range }
-}
-
-test "a range that would be read as something else is refused" {
-  range = each("0.. 100", "0 ... 100", "0…100", "5..", "00..59", "0..05")
-  expect parse("\{a} = off | {range}") fails BadLine { line: 1, problem: :bad_range }
-}
-
-test "however a range is typed, it's refused or has both its ends as they were written" {
-  (low, high) = (each("0", "5", "00", "05"), each("9", "09", "10"))
-  dots = each("", " ", "\u{a0}") + each("..", "...", "....", "…", ". .") + each("", " ", "\t")
-  file = "set: set \{level}\n\{level} = {low}{dots}{high}"
-  _ = parse(file) catch bad {
-    expect bad == BadLine { line: 2, problem: :bad_range }
-    return
-  }
-
-  expect accepts(file, "set {low}") and accepts(file, "set {high}")
-}
-
-test "single dots are only punctuation" {
-  file = "go: 3. 2. \{song}\n\{song} = oops. again | 1.5 | no. 5. | 7..9."
-  expect accepts(file, "3 2 {each("oops again", "1.5", "no 5", "8")}")
 }
 
 test "a blank that refers to itself is rejected" {
