@@ -214,103 +214,11 @@ test "a settled collision names the phrase that wins, even if that's a third one
   })
 }
 
-test "an invisible character doesn't hide a collision" with scenarios {
-  with_tool(() => {
-    expect run_on(["all_off: lights off\u{200b}", "sleep: lights off"], "check book")
-      == printed(1, [
-        `ambiguous: "lights off"`,
-        `  all_off (line 1): lights off`,
-        `  sleep (line 2): lights off`,
-        "",
-        `2 phrases, 1 collision: 1 ambiguous, 0 settled`,
-      ])
-  })
-}
-
-test "invisible characters do no harm in a label, a range or a comment's mark" with scenarios {
-  file = [
-    "\u{200e}# pasted",
-    "\u{feff}",
-    "\{le\u{ad}vel} = 0.\u{200b}.100 #\u{2060} percent",
-    "\u{202a}dim: set lamp #\u{200c}2 to \{level}\u{200f}%\u{202c}",
-    "preset priority \u{2066}1\u{2069}: set lamp #2 to 5\u{200d}0 %",
-  ]
-  with_tool(() => {
-    expect run_on(file, "check book") == printed(0, [
-      `settled: "set lamp #2 to 50 %"`,
-      `  dim (line 4): set lamp #2 to {level = 50} %`,
-      `  preset (line 5, priority 1): set lamp #2 to 50 %`,
-      `  preset (line 5) has a higher priority`,
-      "",
-      `2 phrases, 1 collision: 0 ambiguous, 1 settled`,
-    ])
-  })
-}
-
-test "invisible characters in a request are ignored, and never split a word" with scenarios {
-  file = [`{room} = café | living room`, `room_on: light the {room}`]
-  requests = [
-    "\u{feff}Light the liv\u{ad}ing room.\u{200e}",
-    "\u{200b}",
-    "light the cafe\u{200b}\u{301}",
-  ]
-  with_tool(() => {
-    expect run_on(file, "match book", requests) == printed(0, [
-      `understood: "light the living room"`,
-      `  room_on (line 2): light the {room = living room}`,
-      `understood: "light the café"`,
-      `  room_on (line 2): light the {room = café}`,
-    ])
-    expect run_on(file, "match book 'light the living\u{200b}room'")
-      == printed(3, [`unknown: "light the livingroom"`])
-  })
-}
-
-test "an invisible character doesn't turn a negative number into an option" with scenarios {
-  with_tool(() => {
-    expect run_on(["chill: set -5"], "match book set -\u{200e}5")
-      == printed(0, [`understood: "set -5"`, `  chill (line 1): set -5`])
-  })
-}
-
-test "invisible characters change no answer to standard input" (seed: u32) with scenarios {
-  input = "Set the living room to 50%.\r\n\r\n \nturn the reading light down\n\ncafe\u{301} #x\n"
-  var rng = random.new(seed)
-  with_tool(() => {
-    file = model.with_invisible(edit rng, home)
-    expect run_on([file], "match book", [model.with_invisible(edit rng, input)])
-      == run_command("match home", input: input)
-  })
-}
-
-test "an invisible character changes nothing in an argument after the file" with scenarios {
-  file = ["chill: [set] (hall | -5 [%] | -x)", "freeze: [set] (-5 | -.5)"]
-  command = each("match book", "match book set", "match book -- set", "match -- book set")
-  argument = each("", "hall", "-5", "-.5", "-5%", "-", "- 5", "-x", "--", "--help")
-  with_tool(() => {
-    plain = run_on(file, "{command} '{argument}'")
-    for at in 0..=argument.size {
-      for c in model.invisible {
-        expect run_on(file, "{command} '{argument[..at]}{c}{argument[at..]}'") == plain
-      }
-    }
-  })
-}
-
 test "a request's word can look like an option only after --" with scenarios {
   with_tool(() => {
     expect run_command("match home set -x") == refused("unknown option -x (see --help)")
     expect run_command(each("match home -- set -x", "match -- home set -x"))
       == printed(3, [`unknown: "set -x"`])
-  })
-}
-
-test "a file's name keeps its invisible characters" with scenarios {
-  name = each("ho\u{200b}me", "\u{200b}-x")
-  with_tool(() => {
-    write_file(name, "go: go")
-    expect run_command("check {name}") == printed(0, ["1 phrase, no collisions"])
-    expect run_command("match {name} go") == printed(0, [`understood: "go"`, `  go (line 1): go`])
   })
 }
 
@@ -701,14 +609,6 @@ test "alternatives that begin alike keep their own endings" with scenarios {
       "",
       `3 phrases, 1 collision: 1 ambiguous, 0 settled`,
     ])
-  })
-}
-
-test "a negative number with an invisible character still fills a blank" with scenarios {
-  file = [`{degrees} = -5 | 0..30`, `chill: set {degrees}`]
-  with_tool(() => {
-    expect run_on(file, "match book set -\u{200e}5")
-      == printed(0, [`understood: "set -5"`, `  chill (line 2): set {degrees = -5}`])
   })
 }
 

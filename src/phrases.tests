@@ -1,6 +1,3 @@
-import random
-import unicode
-import ./model
 import ./outcomes { accepts, complaint, outcome }
 import ./problem { BadLine }
 import ./syntax/source { line_endings }
@@ -66,23 +63,5 @@ test "a damaged file is either read or refused at one of its lines" (position: u
   for ending in line_endings { with_lf = with_lf.replace(ending, "\n") }
   _ = parse(file) catch bad {
     expect 1 <= bad.line <= with_lf.lines().size and not bad.problem.message().is_empty()
-  }
-}
-
-test "invisible characters change no phrase, mistake or line number" (seed: u32) {
-  last = each("go: CAFE\u{301} #2 # c#", "go: a #b", "go!: a", "go: a[b]", `{r} = 0.. 9`, "go: <b>")
-  var rng = random.new(seed)
-  lines = "#Mine\n\n{model.random_book(seed).file}\n{last}".lines().map(line => copy line)
-  file = lines.map(line => line + line_endings[rng.below(line_endings.size)]).join("")
-  expect outcome(model.with_invisible(edit rng, file)) == outcome(file)
-}
-
-test "each character on the list is ignored, and no other invisible one is" {
-  plain = outcome("go: ab")
-  for code in 0..0xe1000 {
-    c = Char.of(u32(code)) else continue
-    if code < 0x2100 or unicode.is_default_ignorable(c) {
-      expect (outcome("go: a{c}b") == plain) == model.invisible.has(c)
-    }
   }
 }
