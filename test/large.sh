@@ -1,6 +1,7 @@
 #!/bin/sh
 # Runs the built program on far more than a household would write.
 set -eu
+. "$(dirname "$0")/expect.sh"
 
 # The 300 phrases differ only in their last word, so each pair has to be walked to its end.
 awk 'BEGIN {
@@ -12,29 +13,25 @@ awk 'BEGIN {
   print "odd_one: set the wing99 corner to 100 for scene299"
 }' > many
 
-code=0
-"$PROGRAM" check many > out || code=$?
-test "$code" = 1
-grep -qxF 'ambiguous: "set the wing99 corner to 100 for scene299"' out
-grep -qxF '301 phrases, 1 collision: 1 ambiguous, 0 settled' out
+expect_exit 1 "$PROGRAM" check many
+expect_line out 'ambiguous: "set the wing99 corner to 100 for scene299"'
+expect_line out '301 phrases, 1 collision: 1 ambiguous, 0 settled'
 
 awk 'BEGIN { for (i = 0; i < 1000; i++) print "set wing7 corner to 50 for scene" i % 300 }' \
-  | "$PROGRAM" match many > out
+  | expect_exit 0 "$PROGRAM" match many
 test "$(grep -c '^understood' out)" = 1000
 
 # One request of 200,000 words.
-code=0
 awk 'BEGIN { printf "set"; for (i = 0; i < 200000; i++) printf " hall" }' \
-  | "$PROGRAM" match many > out || code=$?
-test "$code" = 3
+  | expect_exit 3 "$PROGRAM" match many
 
 # Two phrases with 2^300 ways to choose their optional words.
 awk 'BEGIN {
   for (i = 0; i < 300; i++) optional = optional "[very] "
   print "dim: " optional "dark\nbrighten: " optional "bright"
 }' > optional
-"$PROGRAM" check optional > out
-grep -qxF '2 phrases, no collisions' out
+expect_exit 0 "$PROGRAM" check optional
+expect_line out '2 phrases, no collisions'
 
 # Each of 10,000 numbers has five nicknames, and 300 phrases preset one of the numbers. The last
 # phrase agrees with another by its preset, and the one before it doesn't.
@@ -45,12 +42,10 @@ awk 'BEGIN {
   print "dim {level = 9998}: dim to step 49999\ndim {level = 9998}: dim to step 49998"
 }' > nicknames
 
-code=0
-"$PROGRAM" check nicknames > out || code=$?
-test "$code" = 1
-grep -qxF '  dim (line 2): dim to {level = 9999 (step 49999)}' out
-grep -qxF '303 phrases, 1 collision: 1 ambiguous, 0 settled' out
-"$PROGRAM" match nicknames dim to step 49998 > out
+expect_exit 1 "$PROGRAM" check nicknames
+expect_line out '  dim (line 2): dim to {level = 9999 (step 49999)}'
+expect_line out '303 phrases, 1 collision: 1 ambiguous, 0 settled'
+expect_exit 0 "$PROGRAM" match nicknames dim to step 49998
 
 # There are 10,000 wake words that begin alike, and just one of them makes two phrases collide.
 awk 'BEGIN {
@@ -59,14 +54,12 @@ awk 'BEGIN {
   print "odd_one: hey speaker9999 play scene 29"
 }' > wake
 
-code=0
-"$PROGRAM" check wake > out || code=$?
-test "$code" = 1
-grep -qxF 'ambiguous: "hey speaker9999 play scene 29"' out
-grep -qxF '31 phrases, 1 collision: 1 ambiguous, 0 settled' out
+expect_exit 1 "$PROGRAM" check wake
+expect_line out 'ambiguous: "hey speaker9999 play scene 29"'
+expect_line out '31 phrases, 1 collision: 1 ambiguous, 0 settled'
 
 awk 'BEGIN { for (i = 0; i < 10000; i++) print "hey speaker" i " play scene 7" }' \
-  | "$PROGRAM" match wake > out
+  | expect_exit 0 "$PROGRAM" match wake
 test "$(grep -cxF '  scene7 (line 10008): play scene 7' out)" = 10000
 
 # Lists a part whose alternatives all begin with the same text, as in `the lamp0 | the lamp1`.
@@ -84,9 +77,7 @@ for start in 'the' '[the]'; do
   awk 'BEGIN { for (i = 0; i < 300; i++) print "scene" i ": set <device> to scene" i }' >> devices
   echo 'last: set the lamp199 to scene299' >> devices
 
-  code=0
-  timeout 30 "$PROGRAM" check devices > out || code=$?
-  test "$code" = 1
+  expect_exit 1 timeout 30 "$PROGRAM" check devices
   diff - out <<'END'
 ambiguous: "set the lamp199 to scene299"
   scene299 (line 301): set the lamp199 to scene299
@@ -97,6 +88,6 @@ END
 
   alike "$start" 4000 > songs
   printf 'play: play <device>\nloud: play <device> loudly\n' >> songs
-  timeout 30 "$PROGRAM" check songs > out
-  grep -qxF '2 phrases, no collisions' out
+  expect_exit 0 timeout 30 "$PROGRAM" check songs
+  expect_line out '2 phrases, no collisions'
 done
