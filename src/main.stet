@@ -10,20 +10,17 @@ import ./problem { BadLine }
 import ./report
 import ./words { Word }
 
+// The types are parameters because `request_words` needs the same commands as plain text.
+type Command<FileName, Words> =
+  | check(file: FileName)                // print a shortest sentence for each collision
+  | match(file: FileName, words: Words)  // explain a request, or each line of standard input
+
 // Reads a file of voice phrases, and finds the sentences that mean two things.
-data Options { command: Command }
-
-type Command =
-  | check(file: cli.File)                   // print a shortest sentence for each collision
-  | match(file: cli.File, words: cli.Rest)  // explain a request, or each line of standard input
-
+data Options { command: Command<cli.File, cli.Rest> }
 Options is cli.Cli { command as "COMMAND" }
 
-// The command line of `match`, as `request_args` reads it.
-type MatchCommand =
-  | match(file: Text, words: List<Text>)  // explain a request, or each line of standard input
-
-MatchCommand is cli.Cli
+data TextOptions { command: Command<Text, List<Text>> }
+TextOptions is cli.Cli { command as "COMMAND" }
 
 // After several requests, the exit code is the highest of theirs.
 table Status | exit_code: u8 {
@@ -94,20 +91,24 @@ fn match_typed_requests(book: [Phrase]) -> u8 fails io.Error {
   exit_code
 }
 
-// An invisible character inside "-5" would make it an option. So the command line is read again,
-// with none of them left after `match FILE`.
-fn request_args() -> List<Text> {
-  var args: List<Text> = Env.args().map(arg => "{arg}")
-  for edit arg in args[2..] { arg = words.without_invisible(arg) }
-  :match(_, request) = cli.parse<MatchCommand>("phrases", args.map(arg => arg[..]))
+// An invisible character inside "-5" would make it an option. So `Options` takes all that follows
+// the file as it was typed, and any option there is looked for here, once those are gone.
+fn request_words(rest: cli.Rest) -> List<Text> {
+  visible = rest.texts().map(arg => words.without_invisible(arg))
+
+  // The earlier arguments are kept, since a `--` among them makes all the rest words.
+  args: List<Text> = Env.args().map(arg => "{arg}")
+  line = args[..args.size - visible.size] + visible
+  options = cli.parse<TextOptions>("phrases", line.map(arg => arg[..]))
+  :match(_, request) = options.command else panic("the command is still match")
   request
 }
 
-fn run(command: Command) -> u8 {
-  match command {
+fn run(options: Options) -> u8 {
+  match options.command {
     :check(file) => check(load(file))
-    :match(file, _) => {
-      request = request_args() catch e { return cli.report(e) }
+    :match(file, rest) => {
+      request = request_words(rest) catch e { return cli.report(e) }
       if request.is_empty() { return match_typed_requests(load(file)) }
       match_request(load(file), request.join(" "))
     }
@@ -116,7 +117,7 @@ fn run(command: Command) -> u8 {
 
 fn main() -> u8 {
   options = cli.read<Options>("phrases") catch e { return cli.report(e) }
-  run(options.command) catch e {
+  run(options) catch e {
     message = match e {
       BadInput(bad) => bad.message
       io.Error(error) => "{error.unquoted()}"

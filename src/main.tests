@@ -40,6 +40,17 @@ test "after --, even --help is a word of the request" with scenarios {
   })
 }
 
+test "-h or --help among a request's words prints the usage of match" with scenarios {
+  with_tool(() => {
+    expect run_command(each("match --help", "match home -h", "match home set --help"))
+      == printed(0, [
+        "usage: phrases match FILE [WORDS...]",
+        "explain a request, or each line of standard input",
+        "  -h, --help",
+      ])
+  })
+}
+
 test "with no words, each line of the input is a request" with scenarios {
   with_tool(() => {
     expect run_command("match home", input: "sing\u{1b}[2j\n\n \t\nset hall to half\n")

@@ -10,7 +10,7 @@ fn is_invisible(c: Char) -> Bool {
     or c is '\u{200b}'..='\u{200f}' | '\u{202a}'..='\u{202e}' | '\u{2066}'..='\u{2069}'
 }
 
-// A file or a request goes through here before anything else looks at it.
+// `split` keeps these characters, so a file or a request has to go through here before it's split.
 pub fn without_invisible(text: Str) -> Text { unicode.split_where(text, is_invisible).join("") }
 
 // Other punctuation is part of a word, so that "-5" and ".5" are never taken for "5".
