@@ -51,12 +51,12 @@ pub spec fn reports(
   sentence: [Word],
 ) -> Bool {
   is_as_short = collision.sentence.size <= sentence.size
-  is_ambiguous = collision.settled_by is none
+  is_unsettled = collision.settled_by is none
   is_between(collision, a, b)
     and if is_settled(book, a, b, sentence) {
-      is_ambiguous or is_as_short
+      is_unsettled or is_as_short
     } else {
-      is_ambiguous and is_as_short
+      is_unsettled and is_as_short
     }
 }
 
@@ -94,68 +94,59 @@ fn confirm(book: [Phrase], pair: Pair, take sentence: List<Word>) -> Collision {
   panic("the word graphs gave a sentence that doesn't have two meanings")
 }
 
-// For each phrase, this has the node where it starts and the numbers of its blanks' labels.
-type Compiled { graph: WordGraph, starts: List<NodeId>, labels: List<List<Int>> }
+// The node where a phrase starts, and the numbers of its labels.
+data CompiledPhrase { start: NodeId, labels: List<Int> }
 
-fn compile(book: [Phrase]) -> Compiled {
-  claim result.starts.size == book.size and result.labels.size == book.size
-  claim every index in 0..book.size {
-    has_phrase(result.graph, book[index], result.starts[index], result.labels[index])
-  }
-
-  var graph = WordGraph(), starts = List<NodeId>(), labels = List<List<Int>>()
-  for done, phrase in book {
-    invariant starts.size == done and labels.size == done
-    invariant every index in 0..done {
-      has_phrase(graph, book[index], starts[index], labels[index])
-    }
-
-    spec before = graph
-    awake = graph.add(phrase.pattern)
-    spec added = graph
-    start = graph.add_wake_words(phrase.wake_words, awake)
-    proof word_graph.stays_spelled(added, graph, phrase.pattern, awake, word_graph.end)
-    spec woken = graph
-    labels.push(label_numbers(edit graph, phrase))
-    proof word_graph.requests_stay_compiled(woken, graph, phrase.wake_words, phrase.pattern, start)
-    starts.push(start)
-    prove every index in 0..done {
-      has_phrase(graph, book[index], starts[index], labels[index])
-    } by {
-      word_graph.requests_stay_compiled(
-        before,
-        graph,
-        book[index].wake_words,
-        book[index].pattern,
-        starts[index],
-      )
-    }
-  }
-
-  Compiled { graph, starts, labels }
-}
+// The phrases are in the book's order, and share one graph.
+type Compiled { graph: WordGraph, phrases: List<CompiledPhrase> }
 
 fn label_numbers(edit graph: WordGraph, phrase: Phrase) -> List<Int> {
-  claim graph.includes(old graph)
-  claim every label in phrase.labels {
-    graph.labels.get(label) is some(number) and result.has(number)
-  }
+  claim graph.includes(old graph) and has_labels(graph, phrase, result)
 
   phrase.labels.map(label => graph.label_number(label))
+}
+
+fn compile_phrase(edit graph: WordGraph, phrase: Phrase) -> CompiledPhrase {
+  claim graph.includes(old graph) and has_phrase(graph, phrase, result)
+
+  awake = graph.add(phrase.pattern)
+  spec added = graph
+  start = graph.add_wake_words(phrase.wake_words, awake)
+  proof word_graph.stays_spelled(added, graph, phrase.pattern, awake, word_graph.end)
+  spec woken = graph
+  labels = label_numbers(edit graph, phrase)
+  proof word_graph.requests_stay_compiled(woken, graph, phrase.wake_words, phrase.pattern, start)
+  CompiledPhrase { start, labels }
+}
+
+fn compile(book: [Phrase]) -> Compiled {
+  claim is_compiled(book, result)
+
+  var graph = WordGraph(), phrases = List<CompiledPhrase>()
+  for done, phrase in book {
+    invariant phrases.size == done and has_phrases(graph, book, phrases)
+
+    spec before = graph
+    compiled = compile_phrase(edit graph, phrase)
+    proof phrases_stay(before, graph, book, phrases)
+    phrases.push(compiled)
+  }
+
+  Compiled { graph, phrases }
 }
 
 fn question_for(book: [Phrase], compiled: Compiled, pair: Pair) -> Question {
   claim asks_about(result, book, compiled, pair) and result.avoided.is_empty()
 
-  (left, right) = (compiled.starts[pair.first], compiled.starts[pair.second])
+  (left, right) = (compiled.phrases[pair.first], compiled.phrases[pair.second])
   if book[pair.first].action != book[pair.second].action {
-    return Question { left, right, differences: [:differ] }
+    return Question { left: left.start, right: right.start, differences: [:differ] }
   }
 
-  labels = compiled.labels[pair.first] + compiled.labels[pair.second]
+  labels = left.labels + right.labels
   Question {
-    left,
-    right,
+    left: left.start,
+    right: right.start,
     differences: labels.map(label => Difference.unfilled(label)),
     left_presets: book[pair.first].presets,
     right_presets: book[pair.second].presets,
@@ -165,7 +156,7 @@ fn question_for(book: [Phrase], compiled: Compiled, pair: Pair) -> Question {
 fn start_of(book: [Phrase], compiled: Compiled, reading: Reading) -> NodeId {
   index =
     book.find_where(phrase => phrase.line == reading.line) else panic("a reading has a phrase")
-  compiled.starts[index]
+  compiled.phrases[index].start
 }
 
 // Gives a shortest sentence that no priority settles, or failing that a shortest of all.

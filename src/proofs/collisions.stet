@@ -1,41 +1,68 @@
 // Why no collision is missed: each one is an answer to the question that the search is asked.
 part of collisions
 
-spec fn has_phrase(graph: WordGraph, phrase: Phrase, start: NodeId, labels: [Int]) -> Bool {
-  graph.compiles_requests(phrase.wake_words, phrase.pattern, start)
-    and every label in phrase.labels {
-      graph.labels.get(label) is some(number) and labels.has(number)
-    }
+spec fn has_labels(graph: WordGraph, phrase: Phrase, numbers: [Int]) -> Bool {
+  every label in phrase.labels {
+    graph.labels.get(label) is some(number) and numbers.has(number)
+  }
+}
+
+spec fn has_phrase(graph: WordGraph, phrase: Phrase, compiled: CompiledPhrase) -> Bool {
+  graph.compiles_requests(phrase.wake_words, phrase.pattern, compiled.start)
+    and has_labels(graph, phrase, compiled.labels)
+}
+
+// Are these the book's first phrases, compiled into this graph?
+spec fn has_phrases(graph: WordGraph, book: [Phrase], phrases: [CompiledPhrase]) -> Bool {
+  phrases.size <= book.size
+    and every index in 0..phrases.size { has_phrase(graph, book[index], phrases[index]) }
 }
 
 spec fn is_compiled(book: [Phrase], compiled: Compiled) -> Bool {
-  compiled.starts.size == book.size
-    and compiled.labels.size == book.size
-    and every index in 0..book.size {
-      has_phrase(compiled.graph, book[index], compiled.starts[index], compiled.labels[index])
-    }
+  compiled.phrases.size == book.size and has_phrases(compiled.graph, book, compiled.phrases)
+}
+
+proof fn phrases_stay(
+  earlier: WordGraph,
+  later: WordGraph,
+  book: [Phrase],
+  phrases: [CompiledPhrase],
+) {
+  require later.includes(earlier), has_phrases(earlier, book, phrases)
+  claim has_phrases(later, book, phrases)
+
+  prove every index in 0..phrases.size { has_phrase(later, book[index], phrases[index]) } by {
+    phrase = book[index]
+    word_graph.requests_stay_compiled(
+      earlier,
+      later,
+      phrase.wake_words,
+      phrase.pattern,
+      phrases[index].start,
+    )
+  }
 }
 
 // Does the question watch every way for the pair to differ, and avoid only phrases that outrank it?
 spec fn asks_about(question: Question, book: [Phrase], compiled: Compiled, pair: Pair) -> Bool {
   a = book.get(pair.first) else return false
   b = book.get(pair.second) else return false
-  compiled.starts.get(pair.first) == question.left
-    and compiled.starts.get(pair.second) == question.right
+  left = compiled.phrases.get(pair.first) else return false
+  right = compiled.phrases.get(pair.second) else return false
+  question.left == left.start
+    and question.right == right.start
     and if a.action != b.action {
       question.differences.has(:differ)
     } else {
       question.left_presets == a.presets
         and question.right_presets == b.presets
-        and every index, labels in compiled.labels {
-          if index == pair.first or index == pair.second {
-            every label in labels { question.differences.has(:unfilled(label)) }
-          }
-        }
+        and every label in left.labels { question.differences.has(:unfilled(label)) }
+        and every label in right.labels { question.differences.has(:unfilled(label)) }
     }
     and every start in question.avoided {
       any index in 0..book.size {
-        compiled.starts.get(index) == start and book[index].priority > min(a.priority, b.priority)
+        compiled.phrases.get(index)?.start == start
+          and book[index].priority > min(a.priority, b.priority)
       }
     }
 }
@@ -135,7 +162,7 @@ proof fn an_avoided_sentence_is_settled(
   }
 
   prove every index, phrase in book {
-    if compiled.graph.may_end(compiled.starts[index], sentence, 0) {
+    if compiled.graph.may_end(compiled.phrases[index].start, sentence, 0) {
       any reading: Reading { reads(phrase, sentence, reading) }
     }
   } by {
@@ -143,7 +170,7 @@ proof fn an_avoided_sentence_is_settled(
       compiled.graph,
       phrase.wake_words,
       phrase.pattern,
-      compiled.starts[index],
+      compiled.phrases[index].start,
       sentence,
     )
     prove every passed_over: Size {
