@@ -230,6 +230,7 @@ pub fn find(book: [Phrase]) -> List<Collision> {
       every j in i..book.size { has_report(collisions, book, book[i], book[j]) }
     }
 
+    // Each collision so far begins with an earlier phrase, so those that follow are in order.
     invariant if collisions.last() is some(last) {
       first > 0 and last.first.line <= book[first - 1].line
     }
