@@ -30,7 +30,7 @@ fn tokens_of_list(text: Str, kind: ListKind) -> List<Token> {
   for entry in text.split('|') {
     if slips.has_comma_between_names(entry) { fail kind.comma_inside }
 
-    // Its dots are stray too, but this gives the advice on how to write a range.
+    // This comes before stray dots, since it gives the better advice for `0.. 100`.
     if ranges.has_broken_range(entry) { fail kind.advice_on(:bad_range) }
   }
 

@@ -1,6 +1,5 @@
 // Reads a range such as 0..100, and recognizes the ways to mistype one. All dots are judged here.
-// A word drops the dots at its end, so `parse` never sees those, and they're looked for in the
-// text.
+// A word drops the dots at its end, so `parse` can't see those, and the others look in the text.
 import ../problem { Problem }
 import ../words { Word }
 import ./digits { is_digits, without_sign }
